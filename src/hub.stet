@@ -1,0 +1,50 @@
+// The table of rooms that all connections share.
+import shared_state { SharedState, Table, Visitor }
+import tasks
+import ./room { ConnectionId, Name, Refusal, Room }
+
+pub const max_rooms = 1000
+const any_room_changed = tasks.Notify.new()
+
+pub shared port Rooms = SharedState<Hub>
+
+pub type Hub { rooms: Table<Text, Room> = Table(), connections_seen: Int = 0 }
+
+fn Hub.visit_tables(edit self, edit visitor: Visitor) { @rooms.visit(edit visitor) }
+
+pub fn new() -> SharedState<Hub> { shared_state.new(Hub {}, Hub.visit_tables) }
+
+// A connection's hold on a seat. However the connection ends, dropping this gives the seat up.
+pub unique type Ticket { pub readonly room_name: Text, pub readonly connection: ConnectionId }
+  cleanup leave(room_name, connection)
+
+fn room_changed(room_name: Str) -> tasks.Notify { any_room_changed.derive_from_text(room_name) }
+
+// Takes a seat in a room, which is opened if it's new.
+pub fn join(room_name: Name, name: Name) -> Ticket {
+  connection = shared_state.change(Rooms, (hub, tx) => {
+    if hub.rooms.size() >= max_rooms and not hub.rooms.has(room_name) { fail Refusal.server_full }
+    hub.connections_seen += 1
+    id = ConnectionId(hub.connections_seen)
+    hub.rooms.get_or_insert(room_name, Room()).join(name, id)
+    tx.wake_all(room_changed(room_name))
+    id
+  })
+
+  Ticket { room_name, connection }
+}
+
+fn leave(room_name: Str, connection: ConnectionId) {
+  shared_state.change(Rooms, (hub, tx) => {
+    edit left = hub.rooms.get_to_edit(room_name) else return
+    left.leave(connection)
+    if left.is_empty() { hub.rooms.remove(room_name) }
+    tx.wake_all(room_changed(room_name))
+  })
+}
+
+pub fn Ticket.changes(self) -> tasks.Notify { room_changed(@room_name) }
+
+pub fn Ticket.names(self) -> List<Text> {
+  shared_state.read(Rooms, hub => hub.rooms.at(@room_name).names())
+}
