@@ -1,6 +1,6 @@
 // A room holds one group of friends.
 
-pub const max_players = 6
+import ./setup { max_players }
 
 // The name of a player or a room. Others see it, so it can't hold control characters.
 pub type Name = Text where 1 <= it.size <= 12 and it.bytes.all(b => b is 'a'..='z' | '0'..='9')
