@@ -22,6 +22,10 @@ const recipients: List<Text> = (
 pub type PlayerId = Size
 pub type CardId = Size
 
+// Each player has three couriers.
+pub type Letter = a | b | c
+pub data CourierId { player: PlayerId, letter: Letter }
+
 pub data Player { name: Text, home: Planet }
 pub data Birthday { recipient: Text, planet: Planet, turn: Int }
 
