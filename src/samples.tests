@@ -1,6 +1,8 @@
 // A small race that's easy to follow by hand, for other modules' tests.
-import ./setup { Birthday, Card, CourierId, Player, Setup }
-import ./sky { Sky }
+import ./courier { Step }
+import ./setup { Birthday, Card, CourierId, Letter, Player, Setup }
+import ./sky { Planet, Sky }
+import ./world { World }
 
 pub const ann_a = CourierId { player: 0, letter: :a }
 pub const bob_a = CourierId { player: 1, letter: :a }
@@ -26,3 +28,35 @@ pub fn small_setup() -> Setup {
     ],
   }
 }
+
+pub fn play_until(edit race: World, turn: Int) {
+  while race.turn < turn { race.play_turn() }
+}
+
+// Few cards and planets are named, so that couriers often meet.
+type SmallCard = Int where 0 <= it < 4
+type Errand = fly(Planet) | get(SmallCard) | give(SmallCard) | carry(SmallCard)
+type SmallPlayer = Int where 0 <= it < 3
+pub type PlayedTurn = Int where 1 <= it <= 24
+
+// An order for a test to generate.
+pub data Move { turn: PlayedTurn, player: SmallPlayer, letter: Letter, errands: [Errand; 2] }
+
+// Sends the moves that are for this turn.
+pub fn send_moves(edit race: World, moves: [Move]) {
+  for move in moves.filter(move => move.turn == race.turn) {
+    steps = move.errands.flat_map(errand => steps_for(errand))
+    race.send(CourierId { player: move.player, letter: move.letter }, steps)
+  }
+}
+
+fn steps_for(errand: Errand) -> List<Step> {
+  match errand {
+    :fly(planet) => [:fly(planet)]
+    :get(id) => [:get(id)]
+    :give(id) => [:give(id)]
+    :carry(id) => [:get(id), :give(id)]
+  }
+}
+
+pub fn small_race(sky: Sky) -> World { World(Setup { ..small_setup(), sky }) }

@@ -1,0 +1,97 @@
+// What's really happening in a race. Players are only shown a Picture of it, until it's over.
+import ./courier { Act, Courier, Order, Step, Whereabouts, order_in_force }
+import ./mail { Mail, only_moved_on }
+import ./setup { CourierId, Letter, Setup, last_turn }
+import ./sky { Spot }
+
+pub type Fact =
+  | heard(Order)
+  | did(Act)
+  | sighted(Whereabouts)  // what anyone can see of a courier at the end of a turn
+  | reported(Courier)     // what it tells its owner then
+
+// `spot` is where and when it happened, so its news spreads from there.
+pub data Event { courier: CourierId, spot: Spot, fact: Fact }
+
+pub type World {
+  pub readonly setup: Setup,
+  pub readonly turn: Int,  // the turn that orders are being given for
+  pub readonly couriers: List<Courier>,
+  pub readonly mail: Mail,
+  pub readonly orders: List<Order> = [],  // all that have been sent, oldest first
+  pub readonly events: List<Event> = [],
+}
+  claim every method { only_moved_on(old @mail, @mail) }
+
+pub fn World.new(take setup: Setup) -> World {
+  var couriers = List<Courier>()
+  for player, seat in setup.players {
+    for letter in Letter.all {
+      couriers.push(Courier(CourierId { player, letter }, seat.home))
+    }
+  }
+
+  World { turn: 1, couriers, mail: Mail(setup.cards), setup }
+}
+
+pub fn World.is_over(self) -> Bool { @turn > last_turn }
+
+// Sends an order from its player's home, in place of any given to that courier this turn.
+pub fn World.send(edit self, courier: CourierId, take steps: List<Step>) {
+  // Sending only starts a signal, from here and now.
+  claim self == World { ..old self, orders: @orders }
+  claim @orders.last()
+    == Order { courier, steps: old steps, sent: @setup.home_spot(courier.player, @turn) }
+
+  @cancel(courier)
+  @orders.push(Order { courier, steps, sent: @setup.home_spot(courier.player, @turn) })
+}
+
+// Takes back this turn's order. One from an earlier turn has left, and nothing can catch it.
+pub fn World.cancel(edit self, courier: CourierId) {
+  claim self == World { ..old self, orders: @orders }
+  claim @orders
+    == (old @orders).filter(order => order.courier != courier or order.sent.turn != @turn)
+
+  @orders.retain(order => order.courier != courier or order.sent.turn != @turn)
+}
+
+pub fn World.play_turn(edit self) {
+  // Each courier follows the newest order that has reached it, and never one that's on its way.
+  claim @couriers.size == old @couriers.size
+  claim every i, was in old @couriers {
+    @couriers[i].order == order_in_force(was, @orders, was.whereabouts.spot(@setup.sky, old @turn))
+  }
+
+  claim @turn == old @turn + 1 and @orders == old @orders and @setup == old @setup
+
+  for i in 0..@couriers.size {
+    if @couriers[i].listen(@orders, @setup.sky, @turn) is some(order) { @record(i, :heard(order)) }
+  }
+
+  for i in @queue() {
+    for act in @couriers[i].work(edit @mail, @setup, @turn) { @record(i, :did(act)) }
+    @record(i, :sighted(@couriers[i].whereabouts))
+    @record(i, :reported(@couriers[i]))
+  }
+
+  @turn += 1
+}
+
+// The order in which couriers are served: whoever landed first goes first. Among those that landed
+// together, the right of way passes to the next player each turn.
+fn World.queue(self) -> List<Size> {
+  var queue = List.filled_by(@couriers.size, i => Size(i))
+  queue.sort_by(i => {
+    arrival = @couriers[i].whereabouts.arrival()
+    (arrival, (@couriers[i].id.player - arrival).floor_mod(@setup.players.size))
+  })
+
+  queue
+}
+
+fn World.record(edit self, position: Size, take fact: Fact) {
+  courier = @couriers[position]
+  spot = courier.whereabouts.spot(@setup.sky, @turn)
+  @events.push(Event { courier: courier.id, spot, fact })
+}

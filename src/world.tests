@@ -1,0 +1,78 @@
+import ./samples { Move, ann_a, bob_a, cat_a, play_until, send_moves, small_race, small_setup }
+import ./sky { Sky, reaches }
+
+test "of two couriers at the door, the one that landed first delivers first" {
+  (ann_leaves, bob_leaves, scores) = each((1, 3, (10, 3)), (8, 1, (3, 10)))
+  var race = World(small_setup())
+  while not race.is_over() {
+    if race.turn == ann_leaves { race.send(ann_a, [:get(0), :give(0)]) }
+    if race.turn == bob_leaves { race.send(bob_a, [:get(1), :give(1)]) }
+    race.play_turn()
+  }
+
+  expect (race.mail.score(0), race.mail.score(1)) == scores
+}
+
+test "the right of way goes round among couriers that land together" {
+  // Both start on Venus, a single turn from Earth. Cat goes first on turn 2, and Ann on turn 3.
+  (leaves, winner) = each((1, cat_a), (2, ann_a))
+  var neighbors = small_setup()
+  neighbors.players[0].home = :venus
+  var race = World(neighbors)
+  play_until(edit race, leaves)
+  race.send(ann_a, [:get(0)])
+  race.send(cat_a, [:get(0)])
+  play_until(edit race, leaves + 2)
+  expect race.events.count(event => event.fact == :did(:landed(:earth))) == 2
+  expect race.mail.items[0].place == :aboard(winner)
+}
+
+test "an order can be changed or taken back, but only on the turn it's given" {
+  var race = World(small_setup())
+  race.send(ann_a, [:get(0)])
+  race.send(ann_a, [:get(2)])
+  race.send(bob_a, [:get(1)])
+  race.cancel(bob_a)
+  race.play_turn()
+  race.cancel(ann_a)
+  expect race.orders.map(order => order.steps) == [[:get(2)]]
+  expect (race.mail.bag(ann_a), race.mail.bag(bob_a)) == ([2], [])
+}
+
+test "an order changes nothing in the world outside its signal's reach" (
+  sky: Sky,
+  moves: List<Move>,
+  extra: Move,
+) {
+  var plain = small_race(sky), changed = small_race(sky)
+  while not plain.is_over() {
+    send_moves(edit plain, moves)
+    send_moves(edit changed, moves + [extra])
+    plain.play_turn()
+    changed.play_turn()
+  }
+
+  sent = plain.setup.home_spot(extra.player, extra.turn)
+  expect plain.events.filter(event => not reaches(sent, event.spot))
+    == changed.events.filter(event => not reaches(sent, event.spot))
+}
+
+test "a card changes hands only where it and its courier both are" (sky: Sky, moves: List<Move>) {
+  var race = small_race(sky)
+  while not race.is_over() {
+    send_moves(edit race, moves)
+    race.play_turn()
+  }
+
+  for id, item in race.mail.items {
+    pickups = race.events.filter(event => event.fact == :did(:collected(id)))
+    dropoffs = race.events.filter(event => event.fact == :did(:delivered(id)))
+    expect pickups.all(event => event.spot == sky.spot(item.card.office, event.spot.turn))
+    expect dropoffs.all(event => event.spot == sky.spot(item.card.birthday.planet, event.spot.turn))
+    expect (pickups + dropoffs).map(event => event.courier) == match item.place {
+      :at_office => []
+      :aboard(courier) => [courier]
+      :delivered(delivery) => [delivery.courier, delivery.courier]
+    }
+  }
+}
