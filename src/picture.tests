@@ -1,0 +1,68 @@
+import ./samples { Move, ann_a, bob_a, play_until, send_moves, small_race, small_setup }
+import ./sky { Sky }
+
+test "a distant rival is seen as they were several turns ago" {
+  var race = World(small_setup())
+  play_until(edit race, 10)
+  race.send(bob_a, [:get(1)])
+
+  // On turn 10, Uranus is at (125, 217). Earth is 378 from there on turn 13, and 360 on turn 14.
+  play_until(edit race, 13)
+  expect Picture.of(race, 1).mail().bag(bob_a) == [1]
+  expect Picture.of(race, 0).mail().bag(bob_a) == []
+  expect Picture.of(race, 0).last_sighting(bob_a).turn == 9
+
+  race.play_turn()
+  seen = Picture.of(race, 0)
+  expect seen.mail().bag(bob_a) == [1]
+  expect seen.last_sighting(bob_a).turn == 10
+  expect seen.last_sighting(ann_a).turn == 13
+  expect seen.news_since(13).any(event => event.fact == :did(:collected(1)))
+  expect not seen.news_since(14).any(event => event.fact == :did(:collected(1)))
+}
+
+// This doesn't trust the times and places on the events, and it covers news that comes second hand,
+// as when your own courier finds that a card has gone.
+test "nothing that a rival orders can show before its signal could arrive" (
+  sky: Sky,
+  moves: List<Move>,
+  secret: Move,
+) {
+  var plain = small_race(sky), changed = small_race(sky)
+  sent = plain.setup.home_spot(secret.player, secret.turn)
+  while not plain.is_over() {
+    send_moves(edit plain, moves)
+    send_moves(edit changed, moves + [secret])
+    for player in 0..3 {
+      here = plain.setup.home_spot(player, plain.turn)
+      distance = F64(here.point.x - sent.point.x).hypot(F64(here.point.y - sent.point.y))
+      if player != secret.player and distance > F64(100 * (plain.turn - secret.turn)) {
+        expect Picture.of(plain, player) == Picture.of(changed, player)
+      }
+    }
+
+    plain.play_turn()
+    changed.play_turn()
+  }
+}
+
+test "news is never taken back, and in the end everyone knows the truth" (
+  sky: Sky,
+  moves: List<Move>,
+) {
+  var race = small_race(sky), heard = [0; 3]
+  while not race.is_over() {
+    send_moves(edit race, moves)
+    race.play_turn()
+    for player in 0..3 {
+      seen = Picture.of(race, player)
+      heard[player] += seen.news_since(race.turn - 1).size
+      expect heard[player] == seen.news.size
+      _ = seen.mail()
+    }
+  }
+
+  // With no more orders, the couriers finish their errands, and the news crosses the sky.
+  play_until(edit race, 75)
+  for player in 0..3 { expect Picture.of(race, player).mail() == race.mail }
+}
