@@ -7,7 +7,7 @@ pub const max_players = 6
 pub const last_turn = 24
 
 const birthdays_per_player = 4
-const cards_per_birthday = 2
+pub const cards_per_birthday = 2
 const first_birthday = 7
 
 // A smaller race uses the first few, whose distances from the rest are most alike.
@@ -32,7 +32,7 @@ pub data Birthday { recipient: Text, planet: Planet, turn: Int }
 // `office` is the post office where the card starts.
 pub data Card { birthday: Birthday, office: Planet }
 
-// The cards are in order of birthday.
+// The cards are in order of birthday, and each recipient's are side by side.
 pub data Setup { sky: Sky, players: List<Player>, cards: List<Card> }
 
 pub fn Setup.home_spot(self, player: PlayerId, turn: Int) -> Spot {

@@ -1,0 +1,101 @@
+// What a player is shown during a race. It's drawn from their Picture alone.
+import ./mail { Mail }
+import ./picture { Picture }
+import ./setup { CardId, CourierId, Letter, PlayerId, Setup, cards_per_birthday, last_turn }
+import ./words { card_number, courier_name, section }
+import ./world { Event }
+
+// The whole board, with the news that has come since turn `last_seen`.
+pub fn board(seen: Picture, last_seen: Int) -> Text {
+  known = seen.mail()
+  me = seen.setup.players[seen.player]
+  var lines: List<Text> = [
+    "",
+    "===== Turn {seen.turn()} of {last_turn}: {me.name}'s post office on {me.home.title} =====",
+  ]
+  lines += section(
+    "News",
+    seen.news_since(last_seen).filter_map(event => news_row(seen, known, event)),
+  )
+  lines += section(
+    "Birthdays still open to you",
+    birthday_rows(seen.setup, known, id => is_open(known, id, seen.player)),
+  )
+  lines += section("Couriers, as last seen", courier_rows(seen, known))
+  lines.push("Scores, as far as you know: {scores(seen.setup, known)}")
+  lines.join("\n")
+}
+
+pub fn all_cards(setup: Setup, known: Mail) -> Text {
+  section("Birthdays", birthday_rows(setup, known, _ => true)).join("\n")
+}
+
+// Landings and departures are left to the list of couriers.
+fn news_row(seen: Picture, known: Mail, event: Event) -> List<Text>? {
+  what = match event.fact {
+    :heard(order) => "heard your order of turn {order.sent.turn}"
+    :did(:landed(_)) | :did(:set_off(_)) | :sighted(_) | :reported(_) => return none
+    :did(act) => words.act(seen.setup, known, act)
+  }
+
+  ["turn {event.spot.turn}", "{courier_name(seen.setup, event.courier)} {what}"]
+}
+
+fn is_open(known: Mail, id: CardId, player: PlayerId) -> Bool {
+  match known.items[id].place {
+    :at_office => true
+    :aboard(courier) => courier.player == player
+    :delivered(_) => false
+  }
+}
+
+// Has a row for each birthday that has a card that's wanted.
+fn birthday_rows(setup: Setup, known: Mail, is_wanted: fn(CardId) -> Bool) -> List<List<Text>> {
+  var rows = List<List<Text>>()
+  for first in 0..setup.cards.size by cards_per_birthday {
+    ids = List.filled_by(cards_per_birthday, i => CardId(first + i))
+    if not ids.any(id => is_wanted(id)) { continue }
+    birthday = setup.cards[first].birthday
+    row: List<Text> = ["turn {birthday.turn}", "{birthday.recipient} on {birthday.planet.title}"]
+    rows.push(row + ids.map(id => "card {card_number(id)} {card_place(setup, known, id)}"))
+  }
+
+  rows
+}
+
+fn card_place(setup: Setup, known: Mail, id: CardId) -> Text {
+  match known.items[id].place {
+    :at_office => "on {setup.cards[id].office.title}"
+    :aboard(courier) => "with {courier_name(setup, courier)}"
+    :delivered(_) => "delivered"
+  }
+}
+
+// The player's own couriers come last, nearest to where they type.
+fn courier_rows(seen: Picture, known: Mail) -> List<List<Text>> {
+  var rows = List<List<Text>>()
+  for offset in 1..=seen.setup.players.size {
+    player = (seen.player + offset) % seen.setup.players.size
+    for letter in Letter.all {
+      id = CourierId { player, letter }
+      sighting = seen.last_sighting(id)
+      bag = known.bag(id).map(card => "{card_number(card)}")
+      rows.push([
+        courier_name(seen.setup, id),
+        if sighting.turn == 0 {
+          "at the start"
+        } else {
+          "{(seen.turn() - sighting.turn).with_noun("turn", "turns")} ago"
+        },
+        words.whereabouts(sighting.whereabouts),
+        if bag.is_empty() { "" } else { "carrying {bag.join(" and ")}" },
+      ])
+    }
+  }
+
+  rows
+}
+
+fn scores(setup: Setup, known: Mail) -> Text {
+  List.filled_by(setup.players.size, i => "{setup.players[i].name} {known.score(i)}").join(", ")
+}

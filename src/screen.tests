@@ -1,0 +1,57 @@
+import ./samples { ann_a, bob_a, play_until, small_setup }
+import ./world { World }
+
+// Ann delivers to Ada on the day. Bob collects Ada's other card on turn 10.
+fn race_on(turn: Int) -> World {
+  var race = World(small_setup())
+  race.send(ann_a, [:get(0), :get(2), :give(0), :give(1)])
+  play_until(edit race, 10)
+  race.send(bob_a, [:get(1), :give(1)])
+  play_until(edit race, turn)
+  race
+}
+
+test "the board shows the past as the player has heard it" {
+  expect board(Picture.of(race_on(13), 0), 12) == """
+
+    ===== Turn 13 of 24: ann's post office on Earth =====
+    Birthdays still open to you
+      turn 12  Ada on Mars      card 1 with ann/a  card 2 on Uranus
+      turn 24  Zeke on Neptune  card 3 with ann/a  card 4 on Saturn
+    Couriers, as last seen
+      bob/a  4 turns ago  on Uranus
+      bob/b  4 turns ago  on Uranus
+      bob/c  4 turns ago  on Uranus
+      cat/a  2 turns ago  on Venus
+      cat/b  2 turns ago  on Venus
+      cat/c  2 turns ago  on Venus
+      ann/a  3 turns ago  on Mars since 2  carrying 1 and 3
+      ann/b  1 turn ago   on Earth
+      ann/c  1 turn ago   on Earth
+    Scores, as far as you know: ann 0, bob 0, cat 0
+    """
+}
+
+test "news is dated, and only the owner hears of a courier's orders and setbacks" {
+  mine = board(Picture.of(race_on(15), 0), 13)
+  expect mine.contains("""
+    News
+      turn 10  bob/a collected card 2 for Ada on Uranus
+      turn 12  ann/a delivered card 1 for Ada: first, on the day, +10
+      turn 12  ann/a couldn't give 2: the card isn't aboard
+    Birthdays
+    """)
+  expect mine.ends_with("ann 10, bob 0, cat 0")
+
+  rivals = board(Picture.of(race_on(20), 1), 1)
+  expect rivals.contains("turn 12  ann/a delivered card 1")
+  expect rivals.contains("turn 10  bob/a heard your order of turn 10")
+  expect not rivals.contains("ann/a couldn't") and not rivals.contains("ann/a heard")
+}
+
+test "the full list of cards keeps those that are out of reach" {
+  seen = Picture.of(race_on(16), 0)
+  expect not board(seen, 15).contains("Ada on Mars")
+  expect all_cards(seen.setup, seen.mail()).lines()[1]
+    == "  turn 12  Ada on Mars      card 1 delivered   card 2 with bob/a"
+}
