@@ -1,7 +1,7 @@
 // The table of rooms that all connections share.
 import shared_state { SharedState, Table, Visitor }
 import tasks
-import ./room { ConnectionId, Name, Refusal, Room }
+import ./room { ConnectionId, Name, Progress, Refusal, Room, View }
 
 pub const max_rooms = 1000
 const any_room_changed = tasks.Notify.new()
@@ -38,13 +38,28 @@ fn leave(room_name: Str, connection: ConnectionId) {
   shared_state.change(Rooms, (hub, tx) => {
     edit left = hub.rooms.get_to_edit(room_name) else return
     left.leave(connection)
-    if left.is_empty() { hub.rooms.remove(room_name) }
+    if left.is_deserted() { hub.rooms.remove(room_name) }
     tx.wake_all(room_changed(room_name))
   })
 }
 
 pub fn Ticket.changes(self) -> tasks.Notify { room_changed(@room_name) }
 
-pub fn Ticket.names(self) -> List<Text> {
-  shared_state.read(Rooms, hub => hub.rooms.at(@room_name).names())
+pub fn Ticket.progress(self) -> Progress {
+  shared_state.read(Rooms, hub => hub.rooms.at(@room_name).progress())
+}
+
+pub fn Ticket.view(self) -> View {
+  shared_state.read(Rooms, hub => hub.rooms.at(@room_name).view(@connection))
+}
+
+pub fn Ticket.start(self, seed: u64) { @change_room((edit it) => it.start(seed)) }
+
+pub fn Ticket.mark_done(self) { @change_room((edit it) => it.mark_done(@connection)) }
+
+fn Ticket.change_room(self, change: pure fn(edit Room) fails Refusal) {
+  shared_state.change(Rooms, (hub, tx) => {
+    change(edit hub.rooms.at_to_edit(@room_name))
+    tx.wake_all(@changes())
+  })
 }

@@ -3,13 +3,28 @@ import tasks
 import server/scenarios { checkpoint, close, send_sigterm, write_bytes }
 
 fn with_server(scenario: fn()) {
-  scenarios.run(main, settings: ["--listen", "127.0.0.1:8090"], scenario)
+  scenarios.run(main, settings: ["--listen", "127.0.0.1:8090", "--seed", "1"], scenario)
 }
 
 // Sends a line on the named connection, and returns what arrives within a second.
 fn send(player: Str, line: Str) -> Text { write_bytes(player, "{line}\n", 1s).bytes().utf8_lossy() }
 
 fn receive(player: Str) -> Text { write_bytes(player, "", 1s).bytes().utf8_lossy() }
+
+const friends: List<Text> = ["ann", "bob", "cat"]
+
+// Starts a race, and leaves nothing unread.
+fn start_race() {
+  for name in friends { _ = send(name, "join den {name}") }
+  _ = send("ann", "start")
+  for name in friends { _ = receive(name) }
+}
+
+// Has everyone end the turn, and returns what each is then sent.
+fn end_turn() -> List<Text> {
+  replies = friends.map(name => send(name, "done"))
+  List.filled_by(friends.size, i => replies[i] + receive(friends[i]))
+}
 
 test "friends see each other come and go, but not those in other rooms" with scenarios {
   with_server(() => {
@@ -39,6 +54,53 @@ test "of seven who join at once, six get a seat" with scenarios {
     replies = simulate(only: [], () => tasks.map_index(7, i => send("p{i}", "join den p{i}")))
     expect replies.count(reply => reply.contains("In room den")) == 6
     expect replies.count(reply => reply.ends_with("That room is full.\n")) == 1
+  })
+}
+
+test "a race needs three players, and takes nobody once it has started" with scenarios {
+  with_server(() => {
+    expect send("ann", "start").ends_with("First take a seat: join ROOM NAME\n")
+    _ = send("ann", "join den ann")
+    expect send("ann", "done") == "The race hasn't started yet.\n"
+    expect send("bob", "join den bob\nstart").ends_with("A race needs at least 3 players.\n")
+    expect send("cat", "join den cat\nstart").contains("Turn 1 of 24: cat's post office")
+    expect receive("ann").contains("Turn 1 of 24: ann's post office")
+    expect send("dan", "join den dan").ends_with("has already started.\n")
+    expect send("ann", "start").ends_with("has already started.\n")
+  })
+}
+
+test "a turn ends when everyone who's left is done" with scenarios {
+  with_server(() => {
+    start_race()
+    expect send("ann", "done\ndone") == "You're done with this turn.\n".repeat(2)
+    expect send("bob", "done") == "You're done with this turn.\n"
+    expect receive("cat") == ""
+    expect send("cat", "quit") == "Goodbye.\n"
+    expect receive("ann").contains("Turn 2 of 24")
+    expect send("ann", "done") == "You're done with this turn.\n"
+    expect send("bob", "done").contains("Turn 3 of 24")
+  })
+}
+
+test "players who finish at the same time end just one turn" with scenarios {
+  with_server(() => {
+    start_race()
+    replies =
+      simulate(only: [], () => tasks.map(friends, name => send(name, "done") + receive(name)))
+    expect replies.all(reply => reply.count("===== Turn") == 1 and reply.contains("Turn 2 of 24"))
+  })
+}
+
+test "a race has 24 turns" with scenarios {
+  with_server(() => {
+    start_race()
+    for turn in 2..=24 {
+      expect end_turn().all(reply => reply.contains("Turn {turn} of 24"))
+    }
+
+    expect end_turn().all(reply => reply.contains("The race is over."))
+    expect send("ann", "done") == "The race is over.\n"
   })
 }
 

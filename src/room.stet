@@ -1,6 +1,7 @@
-// A room holds one group of friends.
-
-import ./setup { max_players }
+// A room holds one group of friends, and the race that they play.
+import ./picture { Picture }
+import ./setup { PlayerId, Setup, max_players, min_players }
+import ./world { World }
 
 // The name of a player or a room. Others see it, so it can't hold control characters.
 pub type Name = Text where 1 <= it.size <= 12 and it.bytes.all(b => b is 'a'..='z' | '0'..='9')
@@ -11,25 +12,83 @@ pub table Refusal | message: Str {
   server_full     | "The server has no space for another room. Try again later."
   room_full       | "That room is full."
   name_taken      | "Someone in that room already has that name."
+  too_few         | "A race needs at least 3 players."
+  not_started     | "The race hasn't started yet."
+  started         | "The race in that room has already started."
+  over            | "The race is over."
 }
 
-type Seat { name: Name, connection: ConnectionId }
+type Presence = here(ConnectionId) | gone
+type Seat { name: Name, presence: Presence, is_done: Bool = false }
 
-pub type Room { seats: List<Seat> = [] }
+// Once the race has started, a seat's position is its PlayerId.
+pub type Room { seats: List<Seat> = [], race: Frozen<World>? = none }
   claim @seats.size <= max_players
+
+// How far a room has got. Players are told whenever this changes.
+pub type Progress = gathering(names: List<Text>) | turn(Int)
+
+// All that a connection may see of its room.
+pub type View = lobby(names: List<Text>) | racing(Picture) | over(Frozen<World>)
 
 pub fn Room.new() -> Room { Room {} }
 
-pub fn Room.names(self) -> List<Text> { @seats.map(seat => seat.name) }
+pub fn Room.is_deserted(self) -> Bool { @seats.all(seat => seat.presence is :gone) }
 
-pub fn Room.is_empty(self) -> Bool { @seats.is_empty() }
+fn Room.names(self) -> List<Text> { @seats.map(seat => seat.name) }
+
+fn Room.player_at(self, connection: ConnectionId) -> PlayerId {
+  @seats.find_where(seat => seat.presence == :here(connection)) else panic("a ticket has a seat")
+}
+
+pub fn Room.progress(self) -> Progress {
+  if @race is some(race) { :turn(race.turn) } else { :gathering(@names()) }
+}
+
+pub fn Room.view(self, connection: ConnectionId) -> View {
+  // Until the last turn has been played, a player gets their own picture and nothing more.
+  claim if result is :over(race) { race.is_over() }
+  claim if result is :racing(seen) { @seats[seen.player].presence == :here(connection) }
+
+  race = @race else return :lobby(@names())
+  if race.is_over() { :over(race) } else { :racing(Picture.of(race, @player_at(connection))) }
+}
 
 pub fn Room.join(edit self, name: Name, connection: ConnectionId) {
+  if @race is not none { fail Refusal.started }
   if @seats.size >= max_players { fail Refusal.room_full }
   if @seats.any(seat => seat.name == name) { fail Refusal.name_taken }
-  @seats.push(Seat { name, connection })
+  @seats.push(Seat { name, presence: :here(connection) })
 }
 
 pub fn Room.leave(edit self, connection: ConnectionId) {
-  @seats.retain(seat => seat.connection != connection)
+  player = @player_at(connection)
+  if @race is none {
+    @seats.remove(player)
+    return
+  }
+
+  @seats[player].presence = :gone
+  @end_turn_if_all_done()
+}
+
+pub fn Room.start(edit self, seed: u64) {
+  if @race is not none { fail Refusal.started }
+  if @seats.size < min_players { fail Refusal.too_few }
+  @race = Frozen.of(World(Setup.random(@names(), seed)))
+}
+
+pub fn Room.mark_done(edit self, connection: ConnectionId) {
+  race = @race else fail Refusal.not_started
+  if race.is_over() { fail Refusal.over }
+  @seats[@player_at(connection)].is_done = true
+  @end_turn_if_all_done()
+}
+
+fn Room.end_turn_if_all_done(edit self) {
+  if @is_deserted() or not @seats.all(seat => seat.is_done or seat.presence is :gone) { return }
+  edit race = @race else return
+  if race.is_over() { return }
+  race.edit_value(it => it.play_turn())
+  for edit seat in @seats { seat.is_done = false }
 }

@@ -2,8 +2,10 @@
 import net
 import tasks
 import server/listener { Connection }
+import ./command { Command }
 import ./hub { Ticket }
-import ./room { Name }
+import ./room { Progress, Refusal }
+import ./screen
 
 const max_line_size = 256
 
@@ -19,11 +21,14 @@ const welcome = """
   A mail race for 3 to 6 friends. Agree on a name for your room, and each type: join ROOM NAME
   """
 
-pub fn handle_connection(edit connection: Connection) {
+const goodbye = "Goodbye."
+
+// `seed` deals every race the same way, if it's given.
+pub fn handle_connection(edit connection: Connection, seed: u64?) {
   say(edit connection, welcome)
-  ticket = admit(edit connection)
+  ticket = admit(edit connection) else return say(edit connection, goodbye)
   connection.idle_timeout = forever  // A player may only listen. TCP keepalive drops a dead one.
-  attend(edit connection, ticket)
+  attend(edit connection, ticket, seed)
 }
 
 fn say(edit connection: Connection, text: Str) {
@@ -31,32 +36,83 @@ fn say(edit connection: Connection, text: Str) {
   connection.mark_idle()
 }
 
-// Reads lines until the player has a seat.
-fn admit(edit connection: Connection) -> Ticket {
+// People make typing mistakes, so a bad line gets a hint and doesn't end the connection.
+fn understand(edit connection: Connection, line: [u8]) -> Command? {
+  connection.mark_idle()
+  command.parse(line) catch mistake {
+    say(edit connection, mistake.message)
+    none
+  }
+}
+
+// Reads commands until the player has a seat, or quits.
+fn admit(edit connection: Connection) -> Ticket? {
   loop {
-    line = connection.read_line(max_line_size).utf8_lossy().lower_ascii()
-    ["join", room_word, name_word] = line.words().list() else {
-      say(edit connection, "First take a seat: join ROOM NAME")
-      continue
-    }
-
-    (some(room_name), some(name)) = (Name.of(room_word), Name.of(name_word)) else {
-      say(edit connection, "A name is 1 to 12 letters or digits.")
-      continue
-    }
-
-    return hub.join(room_name, name) catch refusal {
-      say(edit connection, refusal.message)
-      continue
+    line = connection.read_line(max_line_size)
+    match understand(edit connection, line) else continue {
+      :join(room_name, name) => return hub.join(room_name, name) catch refusal {
+        say(edit connection, refusal.message)
+        continue
+      }
+      :help => say(edit connection, command.help_text)
+      :quit => return none
+      else => say(edit connection, "First take a seat: join ROOM NAME")
     }
   }
 }
 
-fn attend(edit connection: Connection, ticket: Ticket) {
+// Runs a seated player's commands until they quit. Nothing is queued for a slow reader, who skips
+// to the latest turn and gets all the news since the last one that they saw.
+fn attend(edit connection: Connection, ticket: Ticket, seed: u64?) {
+  var shown: Progress? = none
   loop {
-    names = ticket.names()
-    say(edit connection, "In room {ticket.room_name}: {names.join(", ")}.")
-    _ = connection.read_line_or(max_line_size, ticket.changes(), () => ticket.names() != names)
+    progress = ticket.progress()
+    if shown != progress {
+      last_seen = if shown is some(:turn(turn)) { turn } else { 1 }
+      say(edit connection, describe(ticket, last_seen))
+      shown = progress
+    }
+
+    line = connection.read_line_or(
+      max_line_size,
+      ticket.changes(),
+      () => ticket.progress() != progress,
+    ) else continue
+    typed = understand(edit connection, line) else continue
+    reply = run(ticket, typed, seed) catch refusal { copy refusal.message }
+    say(edit connection, reply)
+    if typed is :quit { return }
+  }
+}
+
+fn describe(ticket: Ticket, last_seen: Int) -> Text {
+  match ticket.view() {
+    :lobby(names) =>
+      "In room {ticket.room_name}: {names.join(", ")}. When everyone is here, type: start"
+    :racing(seen) => screen.board(seen, last_seen)
+    :over(_) => "The race is over."
+  }
+}
+
+fn run(ticket: Ticket, typed: Command, seed: u64?) -> Text fails Refusal {
+  match typed {
+    :join(_, _) => "You already have a seat."
+    :start => {
+      ticket.start(seed else u64(Random.below(Int.max_value())))
+      "And they're off!"
+    }
+    :done => {
+      ticket.mark_done()
+      "You're done with this turn."
+    }
+    :look => describe(ticket, if ticket.progress() is :turn(turn) { turn - 1 } else { 0 })
+    :cards => match ticket.view() {
+      :lobby(_) => fail Refusal.not_started
+      :racing(seen) => screen.all_cards(seen.setup, seen.mail())
+      :over(race) => screen.all_cards(race.setup, race.mail)
+    }
+    :help => command.help_text
+    :quit => goodbye
   }
 }
 
