@@ -1,7 +1,21 @@
 // What a player can type.
+import ./courier { Step }
 import ./room { Name }
+import ./setup { CardId, Letter }
+import ./sky { Planet }
 
-pub type Command = join(room_name: Name, name: Name) | start | done | look | cards | help | quit
+const max_steps = 8
+
+pub type Command =
+  | join(room_name: Name, name: Name)
+  | start
+  | send(Letter, List<Step>)
+  | cancel(Letter)
+  | done
+  | look
+  | cards
+  | help
+  | quit
 
 // A line that isn't a command, with what to tell the player.
 pub data Mistake { message: Text }
@@ -10,6 +24,12 @@ pub const help_text = """
   Commands
     join ROOM NAME  take a seat in a room, which is opened if it's new
     start           begin the race, once 3 to 6 players are in the room
+    send a STEPS    order courier a, b or c to drop what it's doing and take up to 8 steps:
+                      get 7     fly to card 7's post office, and collect it
+                      give 7    fly to its recipient, wait for the birthday, and deliver it
+                      fly mars  fly to a planet
+    send a stop     order it to stay where it is, or where it next lands
+    cancel a        take back the order that you gave it this turn
     done            end your turn
     look            show the board again
     cards           list every birthday and card
@@ -17,13 +37,21 @@ pub const help_text = """
     quit            leave
   """
 
+const steps_hint = "An order looks like this: send a get 7 give 7 fly mars"
+
 // Returns none for a blank line.
 pub fn parse(line: [u8]) -> Command? fails Mistake {
-  match line.utf8_lossy().lower_ascii().words().list() {
+  text = line.utf8_lossy().lower_ascii()
+  typed = text.words().list()
+  match typed {
     [] => none
     ["join", room_name, name] => :join(parse_name(room_name), parse_name(name))
     ["join", ..] => fail Mistake { message: "Type: join ROOM NAME" }
     ["start"] => :start
+    ["send", letter, "stop"] => :send(parse_letter(letter), [])
+    ["send", letter, _, ..] => :send(parse_letter(letter), parse_steps(typed[2..]))
+    ["send", ..] => fail Mistake { message: steps_hint }
+    ["cancel", letter] => :cancel(parse_letter(letter))
     ["done"] => :done
     ["look"] => :look
     ["cards"] => :cards
@@ -35,4 +63,41 @@ pub fn parse(line: [u8]) -> Command? fails Mistake {
 
 fn parse_name(word: Str) -> Name {
   Name.of(word) else fail Mistake { message: "A name is 1 to 12 letters or digits." }
+}
+
+fn parse_letter(word: Str) -> Letter {
+  Letter.from_name(word) else fail Mistake { message: "Your couriers are a, b and c." }
+}
+
+fn parse_steps(typed: [Str]) -> List<Step> {
+  var steps = List<Step>()
+  for pair in typed.chunks(2) {
+    steps.push(match pair {
+      ["fly", planet] => :fly(parse_planet(planet))
+      ["get", number] => :get(parse_card(number))
+      ["give", number] => :give(parse_card(number))
+      else => fail Mistake { message: steps_hint }
+    })
+  }
+
+  if steps.size > max_steps {
+    fail Mistake { message: "An order has at most {max_steps} steps." }
+  }
+
+  steps
+}
+
+fn parse_planet(word: Str) -> Planet {
+  Planet.from_name(word) else fail Mistake {
+    message: "The planets are {Planet.all.map(planet => planet.name).join(", ")}.",
+  }
+}
+
+// The room checks that the race has that many cards.
+fn parse_card(word: Str) -> CardId {
+  if word.to_int() is some(number) and number >= 1 and CardId.of(number - 1) is some(id) {
+    return id
+  }
+
+  fail Mistake { message: "Name a card by its number." }
 }

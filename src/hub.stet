@@ -1,7 +1,9 @@
 // The table of rooms that all connections share.
 import shared_state { SharedState, Table, Visitor }
 import tasks
+import ./courier { Step }
 import ./room { ConnectionId, Name, Progress, Refusal, Room, View }
+import ./setup { Letter }
 
 pub const max_rooms = 1000
 const any_room_changed = tasks.Notify.new()
@@ -54,6 +56,14 @@ pub fn Ticket.view(self) -> View {
 }
 
 pub fn Ticket.start(self, seed: u64) { @change_room((edit it) => it.start(seed)) }
+
+pub fn Ticket.send(self, letter: Letter, steps: [Step]) {
+  @change_room((edit it) => it.send(@connection, letter, steps))
+}
+
+pub fn Ticket.cancel(self, letter: Letter) {
+  @change_room((edit it) => it.cancel(@connection, letter))
+}
 
 pub fn Ticket.mark_done(self) { @change_room((edit it) => it.mark_done(@connection)) }
 

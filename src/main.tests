@@ -13,7 +13,8 @@ fn receive(player: Str) -> Text { write_bytes(player, "", 1s).bytes().utf8_lossy
 
 const friends: List<Text> = ["ann", "bob", "cat"]
 
-// Starts a race, and leaves nothing unread.
+// Starts a race, and leaves nothing unread. This seed puts Ann on Jupiter, Bob on Earth and Cat on
+// Mars, where card 2 is waiting for Wren's birthday on Neptune on turn 7.
 fn start_race() {
   for name in friends { _ = send(name, "join den {name}") }
   _ = send("ann", "start")
@@ -101,6 +102,39 @@ test "a race has 24 turns" with scenarios {
 
     expect end_turn().all(reply => reply.contains("The race is over."))
     expect send("ann", "done") == "The race is over.\n"
+  })
+}
+
+test "rivals are told nothing of an order, and hear of its effects later" with scenarios {
+  with_server(() => {
+    start_race()
+    expect send("cat", "send a get 2 give 2").starts_with("Order for a: get 2 give 2\n")
+    expect (receive("ann"), receive("bob")) == ("", "")
+
+    var first_told = [0; 3]
+    for turn in 2..=8 {
+      for player, board in end_turn() {
+        if board.contains("turn 1  cat/a collected card 2") { first_told[player] = turn }
+        expect board.contains("cat/a heard") == (player == 2 and turn == 2)
+      }
+    }
+
+    // From where Mars was on turn 1, Jupiter is still 328 away on turn 4, and Earth 240 on turn 3.
+    expect first_told == [5, 4, 2]
+  })
+}
+
+test "an order names a real card, and can be canceled until the turn ends" with scenarios {
+  with_server(() => {
+    start_race()
+    expect send("cat", "send a get 27") == "There's no card with that number.\n"
+    expect send("cat", "send a get 2\ncancel a").ends_with("order for a won't be sent.\n")
+    _ = send("cat", "send b get 26")
+    expect send("bob", "cancel b").starts_with("You haven't given that courier an order")
+
+    board = end_turn()[2]
+    expect board.contains("card 2 on Mars") and board.contains("card 26 with cat/b")
+    expect send("cat", "cancel b").starts_with("You haven't given that courier an order")
   })
 }
 

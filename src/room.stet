@@ -1,6 +1,7 @@
 // A room holds one group of friends, and the race that they play.
+import ./courier { Step }
 import ./picture { Picture }
-import ./setup { PlayerId, Setup, max_players, min_players }
+import ./setup { CourierId, Letter, PlayerId, Setup, max_players, min_players }
 import ./world { World }
 
 // The name of a player or a room. Others see it, so it can't hold control characters.
@@ -16,6 +17,8 @@ pub table Refusal | message: Str {
   not_started     | "The race hasn't started yet."
   started         | "The race in that room has already started."
   over            | "The race is over."
+  no_such_card    | "There's no card with that number."
+  no_order        | "You haven't given that courier an order this turn. Earlier ones can't be called back."
 }
 
 type Presence = here(ConnectionId) | gone
@@ -78,17 +81,44 @@ pub fn Room.start(edit self, seed: u64) {
   @race = Frozen.of(World(Setup.random(@names(), seed)))
 }
 
-pub fn Room.mark_done(edit self, connection: ConnectionId) {
+fn Room.running_race(self) -> read World {
   race = @race else fail Refusal.not_started
   if race.is_over() { fail Refusal.over }
+  race
+}
+
+// A command names a courier only by its letter, so it can't name a rival's.
+pub fn Room.send(edit self, connection: ConnectionId, letter: Letter, steps: [Step]) {
+  cards = @running_race().setup.cards.size
+  if steps.any(step => step is :get(id) | :give(id) and id >= cards) { fail Refusal.no_such_card }
+  courier = CourierId { player: @player_at(connection), letter }
+  @edit_race((edit race) => race.send(courier, copy steps))
+}
+
+pub fn Room.cancel(edit self, connection: ConnectionId, letter: Letter) {
+  courier = CourierId { player: @player_at(connection), letter }
+  running = @running_race()
+  if not running.orders.any(order => order.courier == courier and order.sent.turn == running.turn) {
+    fail Refusal.no_order
+  }
+
+  @edit_race((edit race) => race.cancel(courier))
+}
+
+pub fn Room.mark_done(edit self, connection: ConnectionId) {
+  _ = @running_race()
   @seats[@player_at(connection)].is_done = true
   @end_turn_if_all_done()
 }
 
 fn Room.end_turn_if_all_done(edit self) {
   if @is_deserted() or not @seats.all(seat => seat.is_done or seat.presence is :gone) { return }
-  edit race = @race else return
-  if race.is_over() { return }
-  race.edit_value(it => it.play_turn())
+  if @race is some(race) and race.is_over() { return }
+  @edit_race((edit race) => race.play_turn())
   for edit seat in @seats { seat.is_done = false }
+}
+
+fn Room.edit_race(edit self, change: nonblocking fn(edit World)) {
+  edit race = @race else panic("the race has started")
+  race.edit_value(it => change(edit it))
 }

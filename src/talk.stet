@@ -6,6 +6,7 @@ import ./command { Command }
 import ./hub { Ticket }
 import ./room { Progress, Refusal }
 import ./screen
+import ./words
 
 const max_line_size = 256
 
@@ -100,6 +101,14 @@ fn run(ticket: Ticket, typed: Command, seed: u64?) -> Text fails Refusal {
     :start => {
       ticket.start(seed else u64(Random.below(Int.max_value())))
       "And they're off!"
+    }
+    :send(letter, steps) => {
+      ticket.send(letter, steps)
+      "Order for {letter.name}: {words.steps(steps)}"
+    }
+    :cancel(letter) => {
+      ticket.cancel(letter)
+      "This turn's order for {letter.name} won't be sent."
     }
     :done => {
       ticket.mark_done()
