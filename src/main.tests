@@ -108,7 +108,9 @@ test "a race has 24 turns" with scenarios {
 test "rivals are told nothing of an order, and hear of its effects later" with scenarios {
   with_server(() => {
     start_race()
-    expect send("cat", "send a get 2 give 2").starts_with("Order for a: get 2 give 2\n")
+    reply = send("cat", "send a get 2 give 2")
+    expect reply.starts_with("Order for a: get 2 give 2\n")
+    expect reply.ends_with("  turn 7  delivers 2 on the day\n")
     expect (receive("ann"), receive("bob")) == ("", "")
 
     var first_told = [0; 3]

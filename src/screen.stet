@@ -1,4 +1,5 @@
 // What a player is shown during a race. It's drawn from their Picture alone.
+import ./forecast
 import ./mail { Mail }
 import ./picture { Picture }
 import ./setup { CardId, CourierId, Letter, PlayerId, Setup, cards_per_birthday, last_turn }
@@ -22,8 +23,13 @@ pub fn board(seen: Picture, last_seen: Int) -> Text {
     birthday_rows(seen.setup, known, id => is_open(known, id, seen.player)),
   )
   lines += section("Couriers, as last seen", courier_rows(seen, known))
+  for letter in Letter.all { lines += outlook(seen, letter) }
   lines.push("Scores, as far as you know: {scores(seen.setup, known)}")
   lines.join("\n")
+}
+
+pub fn outlook(seen: Picture, letter: Letter) -> List<Text> {
+  section("Courier {letter.name}, if nobody beats it to a card", forecast.rows(seen, letter))
 }
 
 pub fn all_cards(setup: Setup, known: Mail) -> Text {

@@ -28,6 +28,8 @@ test "the board shows the past as the player has heard it" {
       ann/a  3 turns ago  on Mars since 2  carrying 1 and 3
       ann/b  1 turn ago   on Earth
       ann/c  1 turn ago   on Earth
+    Courier a, if nobody beats it to a card
+      turn 12  delivers 1 on the day, can't give 2 (the card isn't aboard)
     Scores, as far as you know: ann 0, bob 0, cat 0
     """
 }

@@ -104,7 +104,10 @@ fn run(ticket: Ticket, typed: Command, seed: u64?) -> Text fails Refusal {
     }
     :send(letter, steps) => {
       ticket.send(letter, steps)
-      "Order for {letter.name}: {words.steps(steps)}"
+      :racing(seen) = ticket.view() else fail Refusal.over
+      var lines: List<Text> = ["Order for {letter.name}: {words.steps(steps)}"]
+      lines += screen.outlook(seen, letter)
+      lines.join("\n")
     }
     :cancel(letter) => {
       ticket.cancel(letter)

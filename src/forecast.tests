@@ -1,0 +1,64 @@
+import ./samples { Move, PlayedTurn, ann_a, bob_a, play_until, send_moves, small_race, small_setup }
+import ./sky { Sky }
+import ./world { World }
+
+fn lines(race: World) -> List<Text> { rows(Picture.of(race, 0), :a).map(row => row.join(": ")) }
+
+test "a forecast says when each step should happen" {
+  var race = World(small_setup())
+  expect lines(race) == []
+
+  race.send(ann_a, [:get(0), :give(1), :give(0)])
+  expect lines(race) == [
+    "turn 1: hears your order, collects 1, can't give 2 (the card isn't aboard)",
+    "turn 2: lands on Mars",
+    "turn 12: delivers 1 on the day",
+  ]
+}
+
+test "a forecast counts on a card until the news comes that it has gone" {
+  var race = World(small_setup())
+  play_until(edit race, 10)
+  race.send(bob_a, [:get(1)])
+  play_until(edit race, 13)
+  race.send(ann_a, [:get(1)])
+  expect lines(race).last()?.ends_with("lands on Uranus, collects 2") == true
+
+  race.play_turn()
+  expect lines(race).last()?.ends_with("can't get 2 (the card has gone)") == true
+}
+
+test "a forecast warns of what there's no time for" {
+  var race = World(small_setup())
+  race.send(ann_a, [:fly(:neptune)])
+  play_until(edit race, 24)
+  race.send(ann_a, [:get(3)])
+  expect lines(race) == ["never: the race ends before your order reaches it"]
+
+  race.send(CourierId { player: 0, letter: :b }, [:get(3), :give(3)])
+  expect rows(Picture.of(race, 0), :b).last()
+    == ["never", "the race ends before it can get 4 give 4"]
+}
+
+test "a courier with no competition does just what was forecast" (
+  sky: Sky,
+  moves: List<Move>,
+  asked: PlayedTurn,
+) {
+  own = moves.map(move => Move { ..move, player: 0, letter: :a })
+  var race = small_race(sky)
+  loop {
+    send_moves(edit race, own)
+    if race.turn == asked { break }
+    race.play_turn()
+  }
+
+  seen = Picture.of(race, 0)
+  play_until(edit race, last_turn + 1)
+  later = race.events.filter(event => event.spot.turn > seen.last_sighting(ann_a).turn)
+  expect predict(seen, :a).prospects == later.filter_map(event => match event.fact {
+    :heard(_) => (event.spot.turn, Prospect.hears_order)
+    :did(act) => (event.spot.turn, Prospect.does(act))
+    else => none
+  })
+}
