@@ -2,7 +2,7 @@
 import shared_state { SharedState, Table, Visitor }
 import tasks
 import ./courier { Step }
-import ./room { ConnectionId, Name, Progress, Refusal, Room, View }
+import ./room { ConnectionId, House, Name, Progress, Refusal, Room, View }
 import ./setup { Letter }
 
 pub const max_rooms = 1000
@@ -39,8 +39,32 @@ pub fn join(room_name: Name, name: Name) -> Ticket {
 fn leave(room_name: Str, connection: ConnectionId) {
   shared_state.change(Rooms, (hub, tx) => {
     edit left = hub.rooms.get_to_edit(room_name) else return
-    left.leave(connection)
+    left.leave(connection, Clock.monotonic())
     if left.is_deserted() { hub.rooms.remove(room_name) }
+    tx.wake_all(room_changed(room_name))
+  })
+}
+
+// Ends each turn whose time is up, until the server stops.
+pub fn run_clocks() {
+  while tasks.sleep(1s) is :woke {
+    now = Clock.monotonic()
+    for room_name in shared_state.read(
+      Rooms,
+      hub => hub.rooms.keys_where((_, it) => it.is_due(now)),
+    ) {
+      // A bug in one race mustn't end the others.
+      tasks.isolated(() => watch_clock(room_name, now)) catch why {
+        Log.line("couldn't end a turn: {why}")
+      }
+    }
+  }
+}
+
+fn watch_clock(room_name: Str, now: MonotonicTime) {
+  shared_state.change(Rooms, (hub, tx) => {
+    edit due = hub.rooms.get_to_edit(room_name) else return
+    due.watch_clock(now)
     tx.wake_all(room_changed(room_name))
   })
 }
@@ -55,7 +79,10 @@ pub fn Ticket.view(self) -> View {
   shared_state.read(Rooms, hub => hub.rooms.at(@room_name).view(@connection))
 }
 
-pub fn Ticket.start(self, seed: u64) { @change_room((edit it) => it.start(seed)) }
+pub fn Ticket.start(self, house: House) {
+  seed = house.seed else u64(Random.below(Int.max_value()))
+  @change_room((edit it) => it.start(seed, house.turn_time, Clock.monotonic()))
+}
 
 pub fn Ticket.send(self, letter: Letter, steps: [Step]) {
   @change_room((edit it) => it.send(@connection, letter, steps))
@@ -65,9 +92,11 @@ pub fn Ticket.cancel(self, letter: Letter) {
   @change_room((edit it) => it.cancel(@connection, letter))
 }
 
-pub fn Ticket.mark_done(self) { @change_room((edit it) => it.mark_done(@connection)) }
+pub fn Ticket.mark_done(self) {
+  @change_room((edit it) => it.mark_done(@connection, Clock.monotonic()))
+}
 
-fn Ticket.change_room(self, change: pure fn(edit Room) fails Refusal) {
+fn Ticket.change_room(self, change: fn(edit Room) fails Refusal) {
   shared_state.change(Rooms, (hub, tx) => {
     change(edit hub.rooms.at_to_edit(@room_name))
     tx.wake_all(@changes())

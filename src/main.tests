@@ -1,6 +1,6 @@
 // These tests run the real main on a simulated network and clock.
 import tasks
-import server/scenarios { checkpoint, close, send_sigterm, write_bytes }
+import server/scenarios { checkpoint, close, send_sigterm, wait, write_bytes }
 
 fn with_server(scenario: fn()) {
   scenarios.run(main, settings: ["--listen", "127.0.0.1:8090", "--seed", "1"], scenario)
@@ -137,6 +137,24 @@ test "an order names a real card, and can be canceled until the turn ends" with 
     board = end_turn()[2]
     expect board.contains("card 2 on Mars") and board.contains("card 26 with cat/b")
     expect send("cat", "cancel b").starts_with("You haven't given that courier an order")
+  })
+}
+
+test "a turn ends on time without a quiet player, and their orders are still sent" with scenarios {
+  with_server(() => {
+    start_race()
+    _ = send("cat", "send a get 2")
+    _ = send("ann", "done")
+    wait(170s)
+    expect receive("ann") == ""
+
+    wait(10s)
+    expect receive("cat").contains("cat/a collected card 2")
+    expect receive("ann").ends_with("You have 180 seconds. Type: send, done or help\n")
+
+    // The race runs to its end even if nobody types again.
+    for _ in 2..=24 { wait(181s) }
+    expect receive("ann").contains("The race is over.")
   })
 }
 

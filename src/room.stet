@@ -24,15 +24,24 @@ pub table Refusal | message: Str {
 type Presence = here(ConnectionId) | gone
 type Seat { name: Name, presence: Presence, is_done: Bool = false }
 
+// How the server's owner wants races to be run. A seed deals every race the same way.
+pub data House { turn_time: Duration, seed: u64? }
+
+// The World is Frozen because every change to a room is made on a copy of it.
+type Race { world: Frozen<World>, turn_time: Duration, deadline: MonotonicTime }
+
 // Once the race has started, a seat's position is its PlayerId.
-pub type Room { seats: List<Seat> = [], race: Frozen<World>? = none }
+pub type Room { seats: List<Seat> = [], race: Race? = none }
   claim @seats.size <= max_players
 
 // How far a room has got. Players are told whenever this changes.
 pub type Progress = gathering(names: List<Text>) | turn(Int)
 
 // All that a connection may see of its room.
-pub type View = lobby(names: List<Text>) | racing(Picture) | over(Frozen<World>)
+pub type View =
+  | lobby(names: List<Text>)
+  | racing(Picture, deadline: MonotonicTime)
+  | over(Frozen<World>)
 
 pub fn Room.new() -> Room { Room {} }
 
@@ -45,16 +54,17 @@ fn Room.player_at(self, connection: ConnectionId) -> PlayerId {
 }
 
 pub fn Room.progress(self) -> Progress {
-  if @race is some(race) { :turn(race.turn) } else { :gathering(@names()) }
+  if @race is some(race) { :turn(race.world.turn) } else { :gathering(@names()) }
 }
 
 pub fn Room.view(self, connection: ConnectionId) -> View {
   // Until the last turn has been played, a player gets their own picture and nothing more.
-  claim if result is :over(race) { race.is_over() }
-  claim if result is :racing(seen) { @seats[seen.player].presence == :here(connection) }
+  claim if result is :over(ended) { ended.is_over() }
+  claim if result is :racing(seen, _) { @seats[seen.player].presence == :here(connection) }
 
   race = @race else return :lobby(@names())
-  if race.is_over() { :over(race) } else { :racing(Picture.of(race, @player_at(connection))) }
+  if race.world.is_over() { return :over(race.world) }
+  :racing(Picture.of(race.world, @player_at(connection)), race.deadline)
 }
 
 pub fn Room.join(edit self, name: Name, connection: ConnectionId) {
@@ -64,7 +74,7 @@ pub fn Room.join(edit self, name: Name, connection: ConnectionId) {
   @seats.push(Seat { name, presence: :here(connection) })
 }
 
-pub fn Room.leave(edit self, connection: ConnectionId) {
+pub fn Room.leave(edit self, connection: ConnectionId, now: MonotonicTime) {
   player = @player_at(connection)
   if @race is none {
     @seats.remove(player)
@@ -72,19 +82,20 @@ pub fn Room.leave(edit self, connection: ConnectionId) {
   }
 
   @seats[player].presence = :gone
-  @end_turn_if_all_done()
+  @end_turn_if_all_done(now)
 }
 
-pub fn Room.start(edit self, seed: u64) {
+pub fn Room.start(edit self, seed: u64, turn_time: Duration, now: MonotonicTime) {
   if @race is not none { fail Refusal.started }
   if @seats.size < min_players { fail Refusal.too_few }
-  @race = Frozen.of(World(Setup.random(@names(), seed)))
+  dealt = World(Setup.random(@names(), seed))
+  @race = Race { world: Frozen.of(dealt), turn_time, deadline: now + turn_time }
 }
 
 fn Room.running_race(self) -> read World {
   race = @race else fail Refusal.not_started
-  if race.is_over() { fail Refusal.over }
-  race
+  if race.world.is_over() { fail Refusal.over }
+  race.world
 }
 
 // A command names a courier only by its letter, so it can't name a rival's.
@@ -105,20 +116,36 @@ pub fn Room.cancel(edit self, connection: ConnectionId, letter: Letter) {
   @edit_race((edit race) => race.cancel(courier))
 }
 
-pub fn Room.mark_done(edit self, connection: ConnectionId) {
+pub fn Room.mark_done(edit self, connection: ConnectionId, now: MonotonicTime) {
   _ = @running_race()
   @seats[@player_at(connection)].is_done = true
-  @end_turn_if_all_done()
+  @end_turn_if_all_done(now)
 }
 
-fn Room.end_turn_if_all_done(edit self) {
-  if @is_deserted() or not @seats.all(seat => seat.is_done or seat.presence is :gone) { return }
-  if @race is some(race) and race.is_over() { return }
-  @edit_race((edit race) => race.play_turn())
+fn Room.is_racing(self) -> Bool { @race is some(race) and not race.world.is_over() }
+
+pub fn Room.is_due(self, now: MonotonicTime) -> Bool {
+  @is_racing() and @race is some(race) and now >= race.deadline
+}
+
+// Ends the turn if its time is up. Any orders that were given are sent.
+pub fn Room.watch_clock(edit self, now: MonotonicTime) {
+  if @is_due(now) { @end_turn(now) }
+}
+
+fn Room.end_turn_if_all_done(edit self, now: MonotonicTime) {
+  is_all_done = @seats.all(seat => seat.is_done or seat.presence is :gone)
+  if is_all_done and @is_racing() and not @is_deserted() { @end_turn(now) }
+}
+
+fn Room.end_turn(edit self, now: MonotonicTime) {
+  edit race = @race else panic("the race has started")
+  race.world.edit_value(it => it.play_turn())
+  race.deadline = now + race.turn_time
   for edit seat in @seats { seat.is_done = false }
 }
 
 fn Room.edit_race(edit self, change: nonblocking fn(edit World)) {
   edit race = @race else panic("the race has started")
-  race.edit_value(it => change(edit it))
+  race.world.edit_value(it => change(edit it))
 }

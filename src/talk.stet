@@ -4,7 +4,7 @@ import tasks
 import server/listener { Connection }
 import ./command { Command }
 import ./hub { Ticket }
-import ./room { Progress, Refusal }
+import ./room { House, Progress, Refusal }
 import ./screen
 import ./words
 
@@ -24,12 +24,11 @@ const welcome = """
 
 const goodbye = "Goodbye."
 
-// `seed` deals every race the same way, if it's given.
-pub fn handle_connection(edit connection: Connection, seed: u64?) {
+pub fn handle_connection(edit connection: Connection, house: House) {
   say(edit connection, welcome)
   ticket = admit(edit connection) else return say(edit connection, goodbye)
   connection.idle_timeout = forever  // A player may only listen. TCP keepalive drops a dead one.
-  attend(edit connection, ticket, seed)
+  attend(edit connection, ticket, house)
 }
 
 fn say(edit connection: Connection, text: Str) {
@@ -64,7 +63,7 @@ fn admit(edit connection: Connection) -> Ticket? {
 
 // Runs a seated player's commands until they quit. Nothing is queued for a slow reader, who skips
 // to the latest turn and gets all the news since the last one that they saw.
-fn attend(edit connection: Connection, ticket: Ticket, seed: u64?) {
+fn attend(edit connection: Connection, ticket: Ticket, house: House) {
   var shown: Progress? = none
   loop {
     progress = ticket.progress()
@@ -80,7 +79,7 @@ fn attend(edit connection: Connection, ticket: Ticket, seed: u64?) {
       () => ticket.progress() != progress,
     ) else continue
     typed = understand(edit connection, line) else continue
-    reply = run(ticket, typed, seed) catch refusal { copy refusal.message }
+    reply = run(ticket, typed, house) catch refusal { copy refusal.message }
     say(edit connection, reply)
     if typed is :quit { return }
   }
@@ -90,21 +89,25 @@ fn describe(ticket: Ticket, last_seen: Int) -> Text {
   match ticket.view() {
     :lobby(names) =>
       "In room {ticket.room_name}: {names.join(", ")}. When everyone is here, type: start"
-    :racing(seen) => screen.board(seen, last_seen)
+    :racing(seen, deadline) => {
+      seconds = max((deadline - Clock.monotonic()).ms().ceil_div(1000), 0)
+      prompt = "You have {seconds.with_noun("second", "seconds")}. Type: send, done or help"
+      "{screen.board(seen, last_seen)}\n{prompt}"
+    }
     :over(_) => "The race is over."
   }
 }
 
-fn run(ticket: Ticket, typed: Command, seed: u64?) -> Text fails Refusal {
+fn run(ticket: Ticket, typed: Command, house: House) -> Text fails Refusal {
   match typed {
     :join(_, _) => "You already have a seat."
     :start => {
-      ticket.start(seed else u64(Random.below(Int.max_value())))
+      ticket.start(house)
       "And they're off!"
     }
     :send(letter, steps) => {
       ticket.send(letter, steps)
-      :racing(seen) = ticket.view() else fail Refusal.over
+      :racing(seen, _) = ticket.view() else fail Refusal.over
       var lines: List<Text> = ["Order for {letter.name}: {words.steps(steps)}"]
       lines += screen.outlook(seen, letter)
       lines.join("\n")
@@ -120,7 +123,7 @@ fn run(ticket: Ticket, typed: Command, seed: u64?) -> Text fails Refusal {
     :look => describe(ticket, if ticket.progress() is :turn(turn) { turn - 1 } else { 0 })
     :cards => match ticket.view() {
       :lobby(_) => fail Refusal.not_started
-      :racing(seen) => screen.all_cards(seen.setup, seen.mail())
+      :racing(seen, _) => screen.all_cards(seen.setup, seen.mail())
       :over(race) => screen.all_cards(race.setup, race.mail)
     }
     :help => command.help_text
