@@ -8,6 +8,7 @@ const max_steps = 8
 
 pub type Command =
   | join(room_name: Name, name: Name)
+  | rejoin(room_name: Name, key: Text)
   | start
   | send(Letter, List<Step>)
   | cancel(Letter)
@@ -22,19 +23,20 @@ pub data Mistake { message: Text }
 
 pub const help_text = """
   Commands
-    join ROOM NAME  take a seat in a room, which is opened if it's new
-    start           begin the race, once 3 to 6 players are in the room
-    send a STEPS    order courier a, b or c to drop what it's doing and take up to 8 steps:
-                      get 7     fly to card 7's post office, and collect it
-                      give 7    fly to its recipient, wait for the birthday, and deliver it
-                      fly mars  fly to a planet
-    send a stop     order it to stay where it is, or where it next lands
-    cancel a        take back the order that you gave it this turn
-    done            end your turn
-    look            show the board again
-    cards           list every birthday and card
-    help            show this list
-    quit            leave
+    join ROOM NAME   take a seat in a room, which is opened if it's new
+    rejoin ROOM KEY  get your seat back, with the key that you were given
+    start            begin the race, once 3 to 6 players are in the room
+    send a STEPS     order courier a, b or c to drop what it's doing and take up to 8 steps:
+                       get 7     fly to card 7's post office, and collect it
+                       give 7    fly to its recipient, wait for the birthday, and deliver it
+                       fly mars  fly to a planet
+    send a stop      order it to stay where it is, or where it next lands
+    cancel a         take back the order that you gave it this turn
+    done             end your turn
+    look             show the board again
+    cards            list every birthday and card
+    help             show this list
+    quit             leave, so that nobody waits for you
   """
 
 const steps_hint = "An order looks like this: send a get 7 give 7 fly mars"
@@ -47,6 +49,8 @@ pub fn parse(line: [u8]) -> Command? fails Mistake {
     [] => none
     ["join", room_name, name] => :join(parse_name(room_name), parse_name(name))
     ["join", ..] => fail Mistake { message: "Type: join ROOM NAME" }
+    ["rejoin", room_name, key] => :rejoin(parse_name(room_name), key)
+    ["rejoin", ..] => fail Mistake { message: "Type: rejoin ROOM KEY" }
     ["start"] => :start
     ["send", letter, "stop"] => :send(parse_letter(letter), [])
     ["send", letter, _, ..] => :send(parse_letter(letter), parse_steps(typed[2..]))

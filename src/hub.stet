@@ -16,19 +16,42 @@ fn Hub.visit_tables(edit self, edit visitor: Visitor) { @rooms.visit(edit visito
 
 pub fn new() -> SharedState<Hub> { shared_state.new(Hub {}, Hub.visit_tables) }
 
-// A connection's hold on a seat. However the connection ends, dropping this gives the seat up.
-pub unique type Ticket { pub readonly room_name: Text, pub readonly connection: ConnectionId }
-  cleanup leave(room_name, connection)
+// A connection's hold on a seat. However the connection ends, dropping this tells the room.
+pub unique type Ticket { pub readonly room_name: Text, connection: ConnectionId }
+  cleanup leave(room_name, connection, false)
 
 fn room_changed(room_name: Str) -> tasks.Notify { any_room_changed.derive_from_text(room_name) }
 
-// Takes a seat in a room, which is opened if it's new.
-pub fn join(room_name: Name, name: Name) -> Ticket {
+fn Hub.new_connection_id(edit self) -> ConnectionId {
+  @connections_seen += 1
+  ConnectionId(@connections_seen)
+}
+
+// Finds a room, or opens it. A full server makes space by forgetting a race that nobody is at.
+fn Hub.open(edit self, room_name: Name) -> edit Room fails Refusal {
+  if @rooms.size() >= max_rooms and not @rooms.has(room_name) {
+    deserted = @rooms.keys_where((_, it) => it.is_deserted())
+    @rooms.remove(deserted.first() else fail Refusal.server_full)
+  }
+
+  @rooms.get_or_insert(room_name, Room())
+}
+
+// Changes a room if it's still there, and tells its players.
+fn change_room<E>(room_name: Str, change: fn(edit Room) fails E) -> Bool {
+  shared_state.change(Rooms, (hub, tx) => {
+    edit changed = hub.rooms.get_to_edit(room_name) else return false
+    change(edit changed)
+    if changed.is_abandoned() { hub.rooms.remove(room_name) }
+    tx.wake_all(room_changed(room_name))
+    true
+  })
+}
+
+pub fn join(room_name: Name, name: Name, key: Str) -> Ticket {
   connection = shared_state.change(Rooms, (hub, tx) => {
-    if hub.rooms.size() >= max_rooms and not hub.rooms.has(room_name) { fail Refusal.server_full }
-    hub.connections_seen += 1
-    id = ConnectionId(hub.connections_seen)
-    hub.rooms.get_or_insert(room_name, Room()).join(name, id)
+    id = hub.new_connection_id()
+    hub.open(room_name).join(name, key, id)
     tx.wake_all(room_changed(room_name))
     id
   })
@@ -36,13 +59,17 @@ pub fn join(room_name: Name, name: Name) -> Ticket {
   Ticket { room_name, connection }
 }
 
-fn leave(room_name: Str, connection: ConnectionId) {
-  shared_state.change(Rooms, (hub, tx) => {
-    edit left = hub.rooms.get_to_edit(room_name) else return
-    left.leave(connection, Clock.monotonic())
-    if left.is_deserted() { hub.rooms.remove(room_name) }
-    tx.wake_all(room_changed(room_name))
-  })
+pub fn rejoin(room_name: Name, key: Str) -> Ticket {
+  connection = shared_state.change(Rooms, (hub, _) => hub.new_connection_id())
+  if not change_room(room_name, (edit it) => it.rejoin(key, connection, Clock.monotonic())) {
+    fail Refusal.wrong_key
+  }
+
+  Ticket { room_name, connection }
+}
+
+fn leave(room_name: Str, connection: ConnectionId, has_quit: Bool) {
+  _ = change_room(room_name, (edit it) => it.leave(connection, has_quit, Clock.monotonic()))
 }
 
 // Ends each turn whose time is up, until the server stops.
@@ -54,51 +81,44 @@ pub fn run_clocks() {
       hub => hub.rooms.keys_where((_, it) => it.is_due(now)),
     ) {
       // A bug in one race mustn't end the others.
-      tasks.isolated(() => watch_clock(room_name, now)) catch why {
+      _ = tasks.isolated(() => change_room(room_name, (edit it) => it.watch_clock(now))) catch why {
         Log.line("couldn't end a turn: {why}")
       }
     }
   }
 }
 
-fn watch_clock(room_name: Str, now: MonotonicTime) {
-  shared_state.change(Rooms, (hub, tx) => {
-    edit due = hub.rooms.get_to_edit(room_name) else return
-    due.watch_clock(now)
-    tx.wake_all(room_changed(room_name))
-  })
-}
-
 pub fn Ticket.changes(self) -> tasks.Notify { room_changed(@room_name) }
 
 pub fn Ticket.progress(self) -> Progress {
-  shared_state.read(Rooms, hub => hub.rooms.at(@room_name).progress())
+  shared_state.read(Rooms, hub => hub.rooms.get(@room_name)?.progress(@connection) else :unseated)
 }
 
 pub fn Ticket.view(self) -> View {
-  shared_state.read(Rooms, hub => hub.rooms.at(@room_name).view(@connection))
+  shared_state.read(
+    Rooms,
+    hub => (hub.rooms.get(@room_name) else fail Refusal.unseated).view(@connection),
+  )
 }
 
 pub fn Ticket.start(self, house: House) {
   seed = house.seed else u64(Random.below(Int.max_value()))
-  @change_room((edit it) => it.start(seed, house.turn_time, Clock.monotonic()))
+  @act((edit it) => it.start(@connection, seed, house.turn_time, Clock.monotonic()))
 }
 
 pub fn Ticket.send(self, letter: Letter, steps: [Step]) {
-  @change_room((edit it) => it.send(@connection, letter, steps))
+  @act((edit it) => it.send(@connection, letter, steps))
 }
 
-pub fn Ticket.cancel(self, letter: Letter) {
-  @change_room((edit it) => it.cancel(@connection, letter))
-}
+pub fn Ticket.cancel(self, letter: Letter) { @act((edit it) => it.cancel(@connection, letter)) }
 
 pub fn Ticket.mark_done(self) {
-  @change_room((edit it) => it.mark_done(@connection, Clock.monotonic()))
+  @act((edit it) => it.mark_done(@connection, Clock.monotonic()))
 }
 
-fn Ticket.change_room(self, change: fn(edit Room) fails Refusal) {
-  shared_state.change(Rooms, (hub, tx) => {
-    change(edit hub.rooms.at_to_edit(@room_name))
-    tx.wake_all(@changes())
-  })
+pub fn Ticket.quit(self) { leave(@room_name, @connection, true) }
+
+// A ticket's room can only have gone after another connection took over its seat.
+fn Ticket.act(self, change: fn(edit Room) fails Refusal) {
+  if not change_room(@room_name, (edit it) => change(edit it)) { fail Refusal.unseated }
 }

@@ -15,10 +15,16 @@ const friends: List<Text> = ["ann", "bob", "cat"]
 
 // Starts a race, and leaves nothing unread. This seed puts Ann on Jupiter, Bob on Earth and Cat on
 // Mars, where card 2 is waiting for Wren's birthday on Neptune on turn 7.
-fn start_race() {
-  for name in friends { _ = send(name, "join den {name}") }
+fn start_race() { _ = start_race_with_keys() }
+
+// Returns each player's `rejoin` command.
+fn start_race_with_keys() -> List<Text> {
+  rejoins = friends.map(
+    name => send(name, "join den {name}").lines()[2].words().list().last_items(3).join(" ")
+  )
   _ = send("ann", "start")
   for name in friends { _ = receive(name) }
+  rejoins
 }
 
 // Has everyone end the turn, and returns what each is then sent.
@@ -30,7 +36,7 @@ fn end_turn() -> List<Text> {
 test "friends see each other come and go, but not those in other rooms" with scenarios {
   with_server(() => {
     expect receive("ann").starts_with("BIRTHDAY POST TO NEPTUNE\n")
-    expect send("ann", "JOIN den Ann\r").starts_with("In room den: ann.")
+    expect send("ann", "JOIN den Ann\r").lines()[1].starts_with("In room den: ann.")
     expect send("bob", "join den bob").contains("In room den: ann, bob.")
     expect send("cat", "join attic cat").contains("In room attic: cat.")
     expect receive("ann").starts_with("In room den: ann, bob.")
@@ -46,7 +52,7 @@ test "a name has to be plain, and new to the room" with scenarios {
     expect send("bob", "join den ann").ends_with("already has that name.\n")
     expect send("bob", "join den b\u{1b}[2J") == "A name is 1 to 12 letters or digits.\n"
     expect send("bob", "join den abcdefghijklm") == "A name is 1 to 12 letters or digits.\n"
-    expect send("bob", "join den bob").starts_with("In room den: ann, bob.")
+    expect send("bob", "join den bob").lines()[1].starts_with("In room den: ann, bob.")
   })
 }
 
@@ -155,6 +161,75 @@ test "a turn ends on time without a quiet player, and their orders are still sen
     // The race runs to its end even if nobody types again.
     for _ in 2..=24 { wait(181s) }
     expect receive("ann").contains("The race is over.")
+  })
+}
+
+test "a player who's cut off is waited for once, and can come back" with scenarios {
+  with_server(() => {
+    rejoins = start_race_with_keys()
+    _ = send("cat", "send a get 2")
+    close("cat")
+    _ = send("ann", "done")
+    expect send("bob", "done") == "You're done with this turn.\n"
+
+    wait(180s)
+    expect send("ann", "done").contains("Turn 2 of 24")
+    expect send("bob", "done").contains("Turn 3 of 24")
+
+    board = send("cat", rejoins[2])
+    expect board.contains("Turn 3 of 24: cat's post office")
+    expect board.contains("turn 1  cat/a collected card 2")
+    _ = send("ann", "done")
+    expect send("bob", "done") == "You're done with this turn.\n"
+  })
+}
+
+test "only the key takes over a seat, and the old connection is then closed" with scenarios {
+  with_server(() => {
+    rejoins = start_race_with_keys()
+    guess =
+      each("rejoin den cat", "rejoin den {"0".repeat(32)}", rejoins[2].replace("den", "attic"))
+    refused = write_bytes("thief", "{guess}\nsend a get 2\n", 1s)
+    expect refused.bytes().ends_with("no seat with that key.\nGoodbye.\n") and refused.is_closed()
+
+    expect send("laptop", rejoins[2]).contains("cat's post office")
+    old_connection = write_bytes("cat", "", 1s)
+    expect old_connection.bytes() == "Your seat has been taken over by another connection.\n"
+    expect old_connection.is_closed()
+    expect send("laptop", "send a get 2").starts_with("Order for a")
+  })
+}
+
+test "of two who use a key at once, one keeps the seat" with scenarios {
+  with_server(() => {
+    rejoins = start_race_with_keys()
+    simulate(only: [], () => { _ = tasks.map_index(2, i => send("twin-{i}", rejoins[2])) })
+    expect ["twin-0", "twin-1"].count(name => send(name, "look").contains("Turn 1 of 24")) == 1
+  })
+}
+
+test "a race pauses while nobody is connected, and is forgotten after an hour" with scenarios {
+  with_server(() => {
+    rejoins = start_race_with_keys()
+    for name in friends { close(name) }
+    wait(59m)
+    board = send("ann", rejoins[0])
+    expect board.contains("Turn 1 of 24") and board.contains("You have 180 seconds")
+
+    close("ann")
+    wait(59m)
+    expect send("dan", "join den dan").ends_with("has already started.\n")
+    wait(2m)
+    expect send("ann", rejoins[0]).contains("no seat with that key")
+    expect send("dan", "join den dan").contains("In room den: dan.")
+  })
+}
+
+test "a room is free again once everyone has quit" with scenarios {
+  with_server(() => {
+    start_race()
+    for name in friends { _ = send(name, "quit") }
+    expect send("dan", "join den dan").contains("In room den: dan.")
   })
 }
 

@@ -1,8 +1,12 @@
 // A room holds one group of friends, and the race that they play.
+import sha256
 import ./courier { Step }
 import ./picture { Picture }
 import ./setup { CourierId, Letter, PlayerId, Setup, max_players, min_players }
 import ./world { World }
+
+// How long a race is kept while nobody is connected to it.
+const pause_limit = 1h
 
 // The name of a player or a room. Others see it, so it can't hold control characters.
 pub type Name = Text where 1 <= it.size <= 12 and it.bytes.all(b => b is 'a'..='z' | '0'..='9')
@@ -13,6 +17,8 @@ pub table Refusal | message: Str {
   server_full     | "The server has no space for another room. Try again later."
   room_full       | "That room is full."
   name_taken      | "Someone in that room already has that name."
+  wrong_key       | "That room has no seat with that key."
+  unseated        | "Your seat has been taken over by another connection."
   too_few         | "A race needs at least 3 players."
   not_started     | "The race hasn't started yet."
   started         | "The race in that room has already started."
@@ -21,13 +27,20 @@ pub table Refusal | message: Str {
   no_order        | "You haven't given that courier an order this turn. Earlier ones can't be called back."
 }
 
-type Presence = here(ConnectionId) | gone
-type Seat { name: Name, presence: Presence, is_done: Bool = false }
+type Presence =
+  | here(ConnectionId)
+  | dropped  // The connection was lost, and the others wait for the player.
+  | away     // They've waited out one turn's clock, and won't wait again.
+  | quit
+
+// `key` is a secret that lets the player come back.
+type Seat { name: Name, key: Text, presence: Presence, is_done: Bool = false }
 
 // How the server's owner wants races to be run. A seed deals every race the same way.
 pub data House { turn_time: Duration, seed: u64? }
 
-// The World is Frozen because every change to a room is made on a copy of it.
+// The World is Frozen because every change to a room is made on a copy of it. `deadline` is when
+// the turn ends, or while nobody is here, when the race is given up.
 type Race { world: Frozen<World>, turn_time: Duration, deadline: MonotonicTime }
 
 // Once the race has started, a seat's position is its PlayerId.
@@ -35,7 +48,7 @@ pub type Room { seats: List<Seat> = [], race: Race? = none }
   claim @seats.size <= max_players
 
 // How far a room has got. Players are told whenever this changes.
-pub type Progress = gathering(names: List<Text>) | turn(Int)
+pub type Progress = gathering(names: List<Text>) | turn(Int) | unseated
 
 // All that a connection may see of its room.
 pub type View =
@@ -45,47 +58,77 @@ pub type View =
 
 pub fn Room.new() -> Room { Room {} }
 
-pub fn Room.is_deserted(self) -> Bool { @seats.all(seat => seat.presence is :gone) }
+pub fn Room.is_deserted(self) -> Bool { not @seats.any(seat => seat.presence is :here(_)) }
+
+// Whether nobody is expected back, so that the room can be forgotten.
+pub fn Room.is_abandoned(self) -> Bool { @seats.all(seat => seat.presence is :quit) }
 
 fn Room.names(self) -> List<Text> { @seats.map(seat => seat.name) }
 
-fn Room.player_at(self, connection: ConnectionId) -> PlayerId {
-  @seats.find_where(seat => seat.presence == :here(connection)) else panic("a ticket has a seat")
+fn Room.seat_of(self, connection: ConnectionId) -> PlayerId? {
+  @seats.find_where(seat => seat.presence == :here(connection))
 }
 
-pub fn Room.progress(self) -> Progress {
+fn Room.player_at(self, connection: ConnectionId) -> PlayerId {
+  @seat_of(connection) else fail Refusal.unseated
+}
+
+pub fn Room.progress(self, connection: ConnectionId) -> Progress {
+  if @seat_of(connection) is none { return :unseated }
   if @race is some(race) { :turn(race.world.turn) } else { :gathering(@names()) }
 }
 
 pub fn Room.view(self, connection: ConnectionId) -> View {
   // Until the last turn has been played, a player gets their own picture and nothing more.
-  claim if result is :over(ended) { ended.is_over() }
-  claim if result is :racing(seen, _) { @seats[seen.player].presence == :here(connection) }
+  claim if succeeds and result is :over(ended) { ended.is_over() }
+  claim if succeeds and result is :racing(seen, _) {
+    @seats[seen.player].presence == :here(connection)
+  }
 
+  player = @player_at(connection)
   race = @race else return :lobby(@names())
   if race.world.is_over() { return :over(race.world) }
-  :racing(Picture.of(race.world, @player_at(connection)), race.deadline)
+  :racing(Picture.of(race.world, player), race.deadline)
 }
 
-pub fn Room.join(edit self, name: Name, connection: ConnectionId) {
+pub fn Room.join(edit self, name: Name, key: Str, connection: ConnectionId) {
   if @race is not none { fail Refusal.started }
   if @seats.size >= max_players { fail Refusal.room_full }
   if @seats.any(seat => seat.name == name) { fail Refusal.name_taken }
-  @seats.push(Seat { name, presence: :here(connection) })
+  @seats.push(Seat { name, key, presence: :here(connection) })
 }
 
-pub fn Room.leave(edit self, connection: ConnectionId, now: MonotonicTime) {
-  player = @player_at(connection)
+// Takes the seat over from any other connection, which may be a dead one that hasn't timed out.
+pub fn Room.rejoin(edit self, key: Str, connection: ConnectionId, now: MonotonicTime) {
+  player =
+    @seats.find_where(seat => sha256.constant_time_eq(seat.key, key)) else fail Refusal.wrong_key
+  was_paused = @is_deserted()
+  @seats[player].presence = :here(connection)
+  if was_paused and edit @race is some(race) { race.deadline = now + race.turn_time }
+  @end_turn_if_all_done(now)
+}
+
+// `has_quit` is false if the connection just ended, and the player may be trying to get back.
+pub fn Room.leave(edit self, connection: ConnectionId, has_quit: Bool, now: MonotonicTime) {
+  player = @seat_of(connection) else return
   if @race is none {
     @seats.remove(player)
     return
   }
 
-  @seats[player].presence = :gone
+  @seats[player].presence = if has_quit or not @is_racing() { :quit } else { :dropped }
+  if @is_deserted() and edit @race is some(race) { race.deadline = now + pause_limit }
   @end_turn_if_all_done(now)
 }
 
-pub fn Room.start(edit self, seed: u64, turn_time: Duration, now: MonotonicTime) {
+pub fn Room.start(
+  edit self,
+  connection: ConnectionId,
+  seed: u64,
+  turn_time: Duration,
+  now: MonotonicTime,
+) {
+  _ = @player_at(connection)
   if @race is not none { fail Refusal.started }
   if @seats.size < min_players { fail Refusal.too_few }
   dealt = World(Setup.random(@names(), seed))
@@ -125,16 +168,27 @@ pub fn Room.mark_done(edit self, connection: ConnectionId, now: MonotonicTime) {
 fn Room.is_racing(self) -> Bool { @race is some(race) and not race.world.is_over() }
 
 pub fn Room.is_due(self, now: MonotonicTime) -> Bool {
-  @is_racing() and @race is some(race) and now >= race.deadline
+  @race is some(race) and now >= race.deadline and (@is_racing() or @is_deserted())
 }
 
-// Ends the turn if its time is up. Any orders that were given are sent.
+// Ends the turn if its time is up, and any orders that were given are sent. But if nobody is here,
+// it's the pause that has run out, and the race is given up.
 pub fn Room.watch_clock(edit self, now: MonotonicTime) {
-  if @is_due(now) { @end_turn(now) }
+  if not @is_due(now) { return }
+  if @is_deserted() {
+    for edit seat in @seats { seat.presence = :quit }
+    return
+  }
+
+  for edit seat in @seats {
+    if seat.presence is :dropped { seat.presence = :away }
+  }
+
+  @end_turn(now)
 }
 
 fn Room.end_turn_if_all_done(edit self, now: MonotonicTime) {
-  is_all_done = @seats.all(seat => seat.is_done or seat.presence is :gone)
+  is_all_done = @seats.all(seat => seat.is_done or seat.presence is :away | :quit)
   if is_all_done and @is_racing() and not @is_deserted() { @end_turn(now) }
 }
 

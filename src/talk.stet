@@ -1,4 +1,5 @@
 // Handles one connection: it reads each line, and tells the player when their room changes.
+import codec
 import net
 import tasks
 import server/listener { Connection }
@@ -50,9 +51,19 @@ fn admit(edit connection: Connection) -> Ticket? {
   loop {
     line = connection.read_line(max_line_size)
     match understand(edit connection, line) else continue {
-      :join(room_name, name) => return hub.join(room_name, name) catch refusal {
+      :join(room_name, name) => {
+        key = codec.hex(Random.bytes(16))
+        ticket = hub.join(room_name, name, key) catch refusal {
+          say(edit connection, refusal.message)
+          continue
+        }
+
+        say(edit connection, "If you're cut off during the race, type: rejoin {room_name} {key}")
+        return ticket
+      }
+      :rejoin(room_name, key) => return hub.rejoin(room_name, key) catch refusal {
         say(edit connection, refusal.message)
-        continue
+        none  // Each guess at a key costs a connection.
       }
       :help => say(edit connection, command.help_text)
       :quit => return none
@@ -69,7 +80,11 @@ fn attend(edit connection: Connection, ticket: Ticket, house: House) {
     progress = ticket.progress()
     if shown != progress {
       last_seen = if shown is some(:turn(turn)) { turn } else { 1 }
-      say(edit connection, describe(ticket, last_seen))
+      update = describe(ticket, last_seen) catch refusal {
+        return say(edit connection, refusal.message)
+      }
+
+      say(edit connection, update)
       shown = progress
     }
 
@@ -100,7 +115,7 @@ fn describe(ticket: Ticket, last_seen: Int) -> Text {
 
 fn run(ticket: Ticket, typed: Command, house: House) -> Text fails Refusal {
   match typed {
-    :join(_, _) => "You already have a seat."
+    :join(_, _) | :rejoin(_, _) => "You already have a seat."
     :start => {
       ticket.start(house)
       "And they're off!"
@@ -127,7 +142,10 @@ fn run(ticket: Ticket, typed: Command, house: House) -> Text fails Refusal {
       :over(race) => screen.all_cards(race.setup, race.mail)
     }
     :help => command.help_text
-    :quit => goodbye
+    :quit => {
+      ticket.quit()
+      goodbye
+    }
   }
 }
 
