@@ -33,7 +33,7 @@ pub const help_text = """
     send a stop      order it to stay where it is, or where it next lands
     cancel a         take back the order that you gave it this turn
     done             end your turn
-    look             show the board again
+    look             show the board again, or after the race, the replay
     cards            list every birthday and card
     help             show this list
     quit             leave, so that nobody waits for you

@@ -99,14 +99,21 @@ test "players who finish at the same time end just one turn" with scenarios {
   })
 }
 
-test "a race has 24 turns" with scenarios {
+test "a race has 24 turns, and ends with a replay for everyone" with scenarios {
   with_server(() => {
     start_race()
+    _ = send("cat", "send a get 2 give 2")
     for turn in 2..=24 {
       expect end_turn().all(reply => reply.contains("Turn {turn} of 24"))
     }
 
-    expect end_turn().all(reply => reply.contains("The race is over."))
+    for reply in end_turn() {
+      expect reply.contains("The race is over.")
+      expect reply.contains("order for cat/a: get 2 give 2\n")
+      expect reply.contains("cat/a delivered card 2 for Wren: first, on the day, +20\n")
+      expect reply.contains("The winner is cat!\n")
+    }
+
     expect send("ann", "done") == "The race is over.\n"
   })
 }

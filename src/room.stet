@@ -54,7 +54,7 @@ pub type Progress = gathering(names: List<Text>) | turn(Int) | unseated
 pub type View =
   | lobby(names: List<Text>)
   | racing(Picture, deadline: MonotonicTime)
-  | over(Frozen<World>)
+  | over(Frozen<World>, viewer: PlayerId)
 
 pub fn Room.new() -> Room { Room {} }
 
@@ -80,14 +80,14 @@ pub fn Room.progress(self, connection: ConnectionId) -> Progress {
 
 pub fn Room.view(self, connection: ConnectionId) -> View {
   // Until the last turn has been played, a player gets their own picture and nothing more.
-  claim if succeeds and result is :over(ended) { ended.is_over() }
+  claim if succeeds and result is :over(ended, _) { ended.is_over() }
   claim if succeeds and result is :racing(seen, _) {
     @seats[seen.player].presence == :here(connection)
   }
 
   player = @player_at(connection)
   race = @race else return :lobby(@names())
-  if race.world.is_over() { return :over(race.world) }
+  if race.world.is_over() { return :over(race.world, player) }
   :racing(Picture.of(race.world, player), race.deadline)
 }
 

@@ -5,6 +5,7 @@ import tasks
 import server/listener { Connection }
 import ./command { Command }
 import ./hub { Ticket }
+import ./replay
 import ./room { House, Progress, Refusal }
 import ./screen
 import ./words
@@ -109,7 +110,7 @@ fn describe(ticket: Ticket, last_seen: Int) -> Text {
       prompt = "You have {seconds.with_noun("second", "seconds")}. Type: send, done or help"
       "{screen.board(seen, last_seen)}\n{prompt}"
     }
-    :over(_) => "The race is over."
+    :over(race, viewer) => "{replay.whole(race, viewer)}\nThanks for playing. Type: look or quit"
   }
 }
 
@@ -139,7 +140,7 @@ fn run(ticket: Ticket, typed: Command, house: House) -> Text fails Refusal {
     :cards => match ticket.view() {
       :lobby(_) => fail Refusal.not_started
       :racing(seen, _) => screen.all_cards(seen.setup, seen.mail())
-      :over(race) => screen.all_cards(race.setup, race.mail)
+      :over(race, _) => screen.all_cards(race.setup, race.mail)
     }
     :help => command.help_text
     :quit => {
