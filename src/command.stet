@@ -1,10 +1,12 @@
 // What a player can type.
 import ./courier { Step }
 import ./room { Name }
-import ./setup { CardId, Letter }
+import ./setup { CardId, Letter, last_turn }
 import ./sky { Planet }
 
 const max_steps = 8
+
+type PlayedTurn = Int where 1 <= it <= last_turn
 
 pub type Command =
   | join(room_name: Name, name: Name)
@@ -15,6 +17,8 @@ pub type Command =
   | done
   | look
   | cards
+  | map(turn: PlayedTurn?)
+  | routes(turn: PlayedTurn?)
   | help
   | quit
 
@@ -35,6 +39,9 @@ pub const help_text = """
     done             end your turn
     look             show the board again, or after the race, the replay
     cards            list every birthday and card
+    routes [TURN]    show how long each flight takes, setting off now or on another turn
+    map              draw the sky as you see it
+    map TURN         after the race, draw it as it really was
     help             show this list
     quit             leave, so that nobody waits for you
   """
@@ -59,6 +66,10 @@ pub fn parse(line: [u8]) -> Command? fails Mistake {
     ["done"] => :done
     ["look"] => :look
     ["cards"] => :cards
+    ["map"] => :map(none)
+    ["map", turn] => :map(parse_turn(turn))
+    ["routes"] => :routes(none)
+    ["routes", turn] => :routes(parse_turn(turn))
     ["help"] => :help
     ["quit"] => :quit
     else => fail Mistake { message: "That isn't a command. For a list, type: help" }
@@ -67,6 +78,11 @@ pub fn parse(line: [u8]) -> Command? fails Mistake {
 
 fn parse_name(word: Str) -> Name {
   Name.of(word) else fail Mistake { message: "A name is 1 to 12 letters or digits." }
+}
+
+fn parse_turn(word: Str) -> PlayedTurn {
+  if word.to_int() is some(number) and PlayedTurn.of(number) is some(turn) { return turn }
+  fail Mistake { message: "The turns go from 1 to {last_turn}." }
 }
 
 fn parse_letter(word: Str) -> Letter {

@@ -240,6 +240,22 @@ test "a room is free again once everyone has quit" with scenarios {
   })
 }
 
+test "the true map of a turn is held back until the race is over" with scenarios {
+  with_server(() => {
+    start_race()
+    _ = send("cat", "send a get 2 give 2")
+    _ = end_turn()
+    _ = end_turn()
+    expect send("ann", "map 2") == "What really happened is shown after the race.\n"
+    expect send("ann", "map").contains("Turn 3.") and not send("ann", "map").contains("cat/a")
+    expect send("ann", "routes").contains("setting off on turn 3\n")
+    expect send("ann", "routes 25") == "The turns go from 1 to 24.\n"
+
+    for _ in 3..=24 { _ = end_turn() }
+    expect send("ann", "map 2").contains("cat/a")
+  })
+}
+
 test "a shutdown tells the players, and doesn't wait for them" with scenarios {
   with_server(() => {
     _ = send("ann", "join den ann")

@@ -3,11 +3,13 @@ import codec
 import net
 import tasks
 import server/listener { Connection }
+import ./chart
 import ./command { Command }
 import ./hub { Ticket }
 import ./replay
 import ./room { House, Progress, Refusal }
 import ./screen
+import ./setup { last_turn }
 import ./words
 
 const max_line_size = 256
@@ -110,7 +112,8 @@ fn describe(ticket: Ticket, last_seen: Int) -> Text {
       prompt = "You have {seconds.with_noun("second", "seconds")}. Type: send, done or help"
       "{screen.board(seen, last_seen)}\n{prompt}"
     }
-    :over(race, viewer) => "{replay.whole(race, viewer)}\nThanks for playing. Type: look or quit"
+    :over(race, viewer) =>
+      "{replay.whole(race, viewer)}\nThanks for playing. Type: map TURN, look or quit"
   }
 }
 
@@ -141,6 +144,17 @@ fn run(ticket: Ticket, typed: Command, house: House) -> Text fails Refusal {
       :lobby(_) => fail Refusal.not_started
       :racing(seen, _) => screen.all_cards(seen.setup, seen.mail())
       :over(race, _) => screen.all_cards(race.setup, race.mail)
+    }
+    :map(turn) => match ticket.view() {
+      :lobby(_) => fail Refusal.not_started
+      :racing(_, _) if turn is not none => "What really happened is shown after the race."
+      :racing(seen, _) => chart.as_seen(seen)
+      :over(race, _) => chart.as_it_was(race, turn else last_turn)
+    }
+    :routes(turn) => match ticket.view() {
+      :lobby(_) => fail Refusal.not_started
+      :racing(seen, _) => chart.routes(seen.setup, seen.player, turn else seen.turn())
+      :over(race, viewer) => chart.routes(race.setup, viewer, turn else last_turn)
     }
     :help => command.help_text
     :quit => {

@@ -1,0 +1,30 @@
+import ./samples { ann_a, play_until, small_setup }
+
+test "the map shows a courier where it was last seen, and the replay where it was" {
+  var race = World(small_setup())
+  race.send(ann_a, [:fly(:neptune)])
+  play_until(edit race, 3)
+  last_seen = as_seen(Picture.of(race, 0)).lines().first_where(line => line.contains("ann/a"))
+  really = as_it_was(race, 2).lines().first_where(line => line.contains("ann/a"))
+
+  // It left Earth at x = 122 on turn 1, and was at x = 177 on turn 2. The sun is in column 30.
+  expect last_seen?.find_bytes("ann/a") == 42
+  expect really?.find_bytes("ann/a") == 48
+}
+
+test "no label hides another, even with every courier in one place" (sky: Sky, point: Point) {
+  setup = Setup { ..Setup.random(["p1", "p2", "p3", "p4", "p5", "twelveletter"], 1), sky }
+  ids = World(setup).couriers.map(each => each.id)
+  drawn = draw(setup, 1, ids.map(id => (id, point)))
+  for planet in Planet.all { expect drawn.count(planet.title) == 1 }
+  for id in ids { expect drawn.count(courier_name(setup, id)) == 1 }
+}
+
+test "the routes have the times that couriers and orders really take" {
+  // From Earth on turn 1, a courier lands on Mars on turn 2, and on Neptune on turn 4.
+  rows = routes(small_setup(), 0, 1).lines().map(line => line.words().map(word => copy word))
+  expect rows[4][0] == "Earth" and rows[4][3] == "-" and rows[4][4] == "1" and rows[4][8] == "3"
+
+  // An order that leaves Earth on turn 9 reaches Neptune on turn 13.
+  expect routes(small_setup(), 0, 9).ends_with(" 4")
+}
