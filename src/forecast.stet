@@ -52,9 +52,9 @@ fn phrase(setup: Setup, turn: Int, prospect: Prospect) -> Text? {
     :hears_order => "hears your order"
     :does(:set_off(_)) => none
     :does(:landed(planet)) => "lands on {planet.title}"
-    :does(:collected(id)) => "collects {card_number(id)}"
+    :does(:collected(id)) => "collects card {card_number(id)}"
     :does(:delivered(id)) =>
-      "delivers {card_number(id)} {words.timing(turn - setup.cards[id].birthday.turn)}"
+      "delivers card {card_number(id)} ({words.timing(turn - setup.cards[id].birthday.turn)})"
     :does(:gave_up(step, why)) => "can't {words.steps([step])} ({words.setback(why)})"
   }
 }

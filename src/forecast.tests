@@ -10,9 +10,9 @@ test "a forecast says when each step should happen" {
 
   race.send(ann_a, [:get(0), :give(1), :give(0)])
   expect lines(race) == [
-    "turn 1: hears your order, collects 1, can't give 2 (the card isn't aboard)",
+    "turn 1: hears your order, collects card 1, can't give 2 (the card isn't aboard)",
     "turn 2: lands on Mars",
-    "turn 12: delivers 1 on the day",
+    "turn 12: delivers card 1 (on the day)",
   ]
 }
 
@@ -22,7 +22,7 @@ test "a forecast counts on a card until the news comes that it has gone" {
   race.send(bob_a, [:get(1)])
   play_until(edit race, 13)
   race.send(ann_a, [:get(1)])
-  expect lines(race).last()?.ends_with("lands on Uranus, collects 2") == true
+  expect lines(race).last()?.ends_with("lands on Uranus, collects card 2") == true
 
   race.play_turn()
   expect lines(race).last()?.ends_with("can't get 2 (the card has gone)") == true

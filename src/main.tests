@@ -123,7 +123,7 @@ test "rivals are told nothing of an order, and hear of its effects later" with s
     start_race()
     reply = send("cat", "send a get 2 give 2")
     expect reply.starts_with("Order for a: get 2 give 2\n")
-    expect reply.ends_with("  turn 7  delivers 2 on the day\n")
+    expect reply.ends_with("  turn 7  delivers card 2 (on the day)\n")
     expect (receive("ann"), receive("bob")) == ("", "")
 
     var first_told = [0; 3]

@@ -29,7 +29,7 @@ test "the board shows the past as the player has heard it" {
       ann/b  1 turn ago   on Earth
       ann/c  1 turn ago   on Earth
     Courier a, if nobody beats it to a card
-      turn 12  delivers 1 on the day, can't give 2 (the card isn't aboard)
+      turn 12  delivers card 1 (on the day), can't give 2 (the card isn't aboard)
     Scores, as far as you know: ann 0, bob 0, cat 0
     """
 }
