@@ -19,6 +19,7 @@ pub type Command =
   | cards
   | map(turn: PlayedTurn?)
   | routes(turn: PlayedTurn?)
+  | rules
   | help
   | quit
 
@@ -42,8 +43,22 @@ pub const help_text = """
     routes [TURN]    show how long each flight takes, setting off now or on another turn
     map              draw the sky as you see it
     map TURN         after the race, draw it as it really was
+    rules            explain the game
     help             show this list
     quit             leave, so that nobody waits for you
+  """
+
+pub const rules_text = """
+  You run a post office, and have three couriers: a, b and c. The race lasts 24 turns.
+  Everyone on the list of birthdays has two cards, which wait at post offices on other planets.
+  Any courier may collect any card, and can carry two. A card is never delivered early.
+                           on the day  late
+    the first to arrive    10 points   5
+    the second             3           1      A birthday on Neptune counts double.
+  On a planet, couriers are served in the order they landed, so it can pay to come early and wait.
+  News and orders take turns to cross space. You see everything as it was, your own couriers too,
+  and a courier carries on with its old order until your new one reaches it.
+  Try an order such as "send a get 7 give 7". You'll get a forecast, and can still change your mind.
   """
 
 const steps_hint = "An order looks like this: send a get 7 give 7 fly mars"
@@ -70,6 +85,7 @@ pub fn parse(line: [u8]) -> Command? fails Mistake {
     ["map", turn] => :map(parse_turn(turn))
     ["routes"] => :routes(none)
     ["routes", turn] => :routes(parse_turn(turn))
+    ["rules"] => :rules
     ["help"] => :help
     ["quit"] => :quit
     else => fail Mistake { message: "That isn't a command. For a list, type: help" }

@@ -20,7 +20,7 @@ fn start_race() { _ = start_race_with_keys() }
 // Returns each player's `rejoin` command.
 fn start_race_with_keys() -> List<Text> {
   rejoins = friends.map(
-    name => send(name, "join den {name}").lines()[2].words().list().last_items(3).join(" ")
+    name => send(name, "join den {name}").lines()[3].words().list().last_items(3).join(" ")
   )
   _ = send("ann", "start")
   for name in friends { _ = receive(name) }
@@ -253,6 +253,24 @@ test "the true map of a turn is held back until the race is over" with scenarios
 
     for _ in 3..=24 { _ = end_turn() }
     expect send("ann", "map 2").contains("cat/a")
+  })
+}
+
+test "help and the rules are there before and after joining, and a typo is forgiven"
+    with scenarios {
+  with_server(() => {
+    if each(false, true) { start_race() } else { _ = receive("ann") }
+    expect send("ann", "halp") == "That isn't a command. For a list, type: help\n"
+    expect send("ann", "help").starts_with("Commands\n")
+    expect send("ann", "rules").contains("A birthday on Neptune counts double.")
+  })
+}
+
+test "a line that's too long ends the connection, but not the player's race" with scenarios {
+  with_server(() => {
+    rejoins = start_race_with_keys()
+    expect send("ann", "x".repeat(300)) == "That line is too long. Goodbye.\n"
+    expect send("ann-again", rejoins[0]).contains("ann's post office")
   })
 }
 

@@ -24,6 +24,7 @@ pub const options: listener.Options = listener.Options {
 const welcome = """
   BIRTHDAY POST TO NEPTUNE
   A mail race for 3 to 6 friends. Agree on a name for your room, and each type: join ROOM NAME
+  If you're new, type: rules
   """
 
 const goodbye = "Goodbye."
@@ -68,6 +69,7 @@ fn admit(edit connection: Connection) -> Ticket? {
         say(edit connection, refusal.message)
         none  // Each guess at a key costs a connection.
       }
+      :rules => say(edit connection, command.rules_text)
       :help => say(edit connection, command.help_text)
       :quit => return none
       else => say(edit connection, "First take a seat: join ROOM NAME")
@@ -156,6 +158,7 @@ fn run(ticket: Ticket, typed: Command, house: House) -> Text fails Refusal {
       :racing(seen, _) => chart.routes(seen.setup, seen.player, turn else seen.turn())
       :over(race, viewer) => chart.routes(race.setup, viewer, turn else last_turn)
     }
+    :rules => command.rules_text
     :help => command.help_text
     :quit => {
       ticket.quit()
