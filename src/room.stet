@@ -1,6 +1,6 @@
 // A room holds one group of friends, and the race that they play.
 import sha256
-import ./courier { Step }
+import ./courier { Order, Step }
 import ./picture { Picture }
 import ./setup { CourierId, Letter, PlayerId, Setup, max_players, min_players }
 import ./world { World }
@@ -141,8 +141,21 @@ fn Room.running_race(self) -> read World {
   race.world
 }
 
-// A command names a courier only by its letter, so it can't name a rival's.
+// Nobody can give or take back an order for someone else's courier.
+spec fn only_own_orders_changed(before: Room, after: Room, connection: ConnectionId) -> Bool {
+  every order: Order {
+    has_order(after, order) == has_order(before, order)
+      or before.seats.get(order.courier.player)?.presence == :here(connection)
+  }
+}
+
+spec fn has_order(it: Room, order: Order) -> Bool {
+  it.race is some(race) and race.world.orders.has(order)
+}
+
 pub fn Room.send(edit self, connection: ConnectionId, letter: Letter, steps: [Step]) {
+  claim only_own_orders_changed(old self, self, connection)
+
   cards = @running_race().setup.cards.size
   if steps.any(step => step is :get(id) | :give(id) and id >= cards) { fail Refusal.no_such_card }
   courier = CourierId { player: @player_at(connection), letter }
@@ -150,6 +163,8 @@ pub fn Room.send(edit self, connection: ConnectionId, letter: Letter, steps: [St
 }
 
 pub fn Room.cancel(edit self, connection: ConnectionId, letter: Letter) {
+  claim only_own_orders_changed(old self, self, connection)
+
   courier = CourierId { player: @player_at(connection), letter }
   running = @running_race()
   if not running.orders.any(order => order.courier == courier and order.sent.turn == running.turn) {
