@@ -15,7 +15,8 @@ import ./words
 const max_line_size = 256
 
 pub const options: listener.Options = listener.Options {
-  max_connections: hub.max_rooms,  // so that there's a room for everyone who can connect
+  max_connections: hub.max_rooms,    // so that there's a room for everyone who can connect
+  memory_per_connection: 300 << 10,  // about the size of the longest replay
   idle_timeout: 10m,
   shutdown_timeout: 4s,
   limits: tasks.Limits { cpu: :per_slice(10s), memory: 16 << 20 },
