@@ -19,3 +19,25 @@ These readings are the ones that the owner may want to change:
 4. My orders are secret, and nobody else can command my couriers.
 5. No card is delivered before the birthday, or scored twice, and only one card is the first.
 6. A friend who goes quiet or loses their connection can't hold up the race for good.
+
+## Other rules that a player would notice
+
+- A turn's events happen after its orders are given, so even news from home is on the next board.
+- Among couriers that land on the same turn, the right of way goes round the seats in joining order:
+  on turn T it starts at seat T mod the number of players, counting from 0. One player's go a, b, c.
+- A step that can't be done is skipped, and only the courier's owner hears why. A courier learns that
+  a card has gone only at the post office. A card can't be put down or handed over.
+- An order has at most 8 steps, and can be changed or canceled until the turn ends, even after `done`.
+- A race always lasts all 24 turns, since ending early would tell everyone that the cards were gone.
+- Homes are drawn at random and aren't equal: the inner planets get their news sooner.
+- Equal scores share the win.
+- There's no chat, and no notice of who is done or has left a race, since those would outrun the news.
+- Anyone who knows a room's name can join it until its race starts. Leaving before then frees the seat.
+- A player who's cut off is waited for until a turn's time runs out, and then not again until they
+  rejoin. One who quits isn't waited for. Their couriers carry on, and their score counts.
+- A `rejoin` closes the seat's old connection. A wrong key closes the new one.
+- A race pauses while nobody is connected. It's forgotten after an hour of that, or sooner if a full
+  server needs the space. Its room's name is free then, or once everyone has quit.
+- A name is 1 to 12 letters or digits, and case is ignored. A line over 256 bytes closes the
+  connection, as do ten minutes of silence before joining. The server holds 1,000 connections and
+  1,000 rooms.
