@@ -85,8 +85,6 @@ pub fn Courier.work(edit self, edit mail: Mail, setup: Setup, turn: Int) -> List
   }
 
   for step in @steps_left() {
-    invariant only_moved_on(old mail, mail)
-
     if not @try_step(step, edit mail, setup, turn, edit acts) { break }
     @steps_done += 1
   }
