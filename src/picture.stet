@@ -17,10 +17,12 @@ pub type Picture {
   // Nobody sees a rival's orders, or anything that quotes them.
   claim every order in @orders { order.courier.player == @player }
   claim every event in @news {
-    if event.fact is :heard(_) | :reported(_) | :did(:gave_up(_, _)) {
-      event.courier.player == @player
-    }
+    if quotes_an_order(event.fact) { event.courier.player == @player }
   }
+
+spec fn quotes_an_order(fact: Fact) -> Bool {
+  fact is :heard(_) | :reported(_) | :did(:gave_up(_, _))
+}
 
 table is_public(fact: Fact) -> Bool {
   :sighted(_)                                => true
@@ -40,7 +42,8 @@ pub fn Picture.of(race: World, player: PlayerId) -> Picture {
   // The news is true, and none that has arrived is held back.
   claim every event in result.news { race.events.has(event) }
   claim every event in race.events {
-    if is_told(player, event) and could_reach(event.spot, result.here) { result.news.has(event) }
+    is_secret = quotes_an_order(event.fact) and event.courier.player != player
+    if not is_secret and could_reach(event.spot, result.here) { result.news.has(event) }
   }
 
   here = race.setup.home_spot(player, race.turn)
