@@ -22,6 +22,13 @@ pub type World {
   pub readonly events: List<Event> = [],
 }
   claim every method { only_moved_on(old @mail, @mail) }
+  claim every method { @turn >= old @turn and @setup == old @setup }
+  // An order that left on an earlier turn can't be called back or changed, and none is backdated.
+  claim every method {
+    every order: Order {
+      if order.sent.turn < old @turn { @orders.has(order) == (old @orders).has(order) }
+    }
+  }
 
 pub fn World.new(take setup: Setup) -> World {
   var couriers = List<Courier>()
@@ -40,8 +47,9 @@ pub fn World.is_over(self) -> Bool { @turn > last_turn }
 pub fn World.send(edit self, courier: CourierId, take steps: List<Step>) {
   // Sending only starts a signal, from here and now.
   claim self == World { ..old self, orders: @orders }
-  claim @orders.last()
-    == Order { courier, steps: old steps, sent: @setup.home_spot(courier.player, @turn) }
+  claim @orders
+    == (old @orders).filter(order => order.courier != courier or order.sent.turn != @turn)
+      + [Order { courier, steps: old steps, sent: @setup.home_spot(courier.player, @turn) }]
 
   @cancel(courier)
   @orders.push(Order { courier, steps, sent: @setup.home_spot(courier.player, @turn) })

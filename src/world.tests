@@ -39,6 +39,24 @@ test "an order can be changed or taken back, but only on the turn it's given" {
   expect (race.mail.bag(ann_a), race.mail.bag(bob_a)) == ([2], [])
 }
 
+test "a later order, even to stop, doesn't catch one that's on its way" {
+  var race = World(small_setup())
+  race.send(ann_a, [:fly(:neptune)])
+  play_until(edit race, 9)
+  race.send(ann_a, [:fly(:uranus)])
+  race.play_turn()
+  race.send(ann_a, each(List<Step>(), [:fly(:saturn)]))
+  play_until(edit race, 16)
+
+  // The order of turn 9 gets to Neptune on turn 13, and the courier flies to meet the next one.
+  heard = race.events.filter_map(event => match event.fact {
+    :heard(order) => (order.sent.turn, event.spot.turn)
+    else => none
+  })
+
+  expect heard == [(1, 1), (9, 13), (10, 14)]
+}
+
 test "an order changes nothing in the world outside its signal's reach" (
   sky: Sky,
   moves: List<Move>,
