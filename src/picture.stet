@@ -38,6 +38,8 @@ pub fn is_told(player: PlayerId, event: Event) -> Bool {
 
 pub fn Picture.of(race: World, player: PlayerId) -> Picture {
   claim result.player == player and result.here == race.setup.home_spot(player, race.turn)
+  claim result.setup == race.setup
+  claim result.orders == race.orders.filter(order => order.courier.player == player)
 
   // The news is true, and none that has arrived is held back.
   claim every event in result.news { race.events.has(event) }

@@ -2,7 +2,7 @@
 import sha256
 import ./courier { Order, Step }
 import ./picture { Picture }
-import ./setup { CourierId, Letter, PlayerId, Setup, max_players, min_players }
+import ./setup { CourierId, Letter, PlayerId, Setup, last_turn, max_players, min_players }
 import ./world { World }
 
 // How long a race is kept while nobody is connected to it.
@@ -73,16 +73,38 @@ fn Room.player_at(self, connection: ConnectionId) -> PlayerId {
   @seat_of(connection) else fail Refusal.unseated
 }
 
+spec fn sits_at(it: Room, connection: ConnectionId, player: PlayerId) -> Bool {
+  player < it.seats.size and it.seats[player].presence == :here(connection)
+}
+
+spec fn is_seated(it: Room, connection: ConnectionId) -> Bool {
+  any seat in it.seats { seat.presence == :here(connection) }
+}
+
 pub fn Room.progress(self, connection: ConnectionId) -> Progress {
+  // During a race, a player is only ever woken by a new turn, or by losing their seat.
+  claim if is_seated(self, connection) and @race is some(race) { result == :turn(race.world.turn) }
+
   if @seat_of(connection) is none { return :unseated }
   if @race is some(race) { :turn(race.world.turn) } else { :gathering(@names()) }
 }
 
 pub fn Room.view(self, connection: ConnectionId) -> View {
   // Until the last turn has been played, a player gets their own picture and nothing more.
-  claim if succeeds and result is :over(ended, _) { ended.is_over() }
-  claim if succeeds and result is :racing(seen, _) {
-    @seats[seen.player].presence == :here(connection)
+  claim fails == not is_seated(self, connection)
+  claim if succeeds {
+    match result {
+      :lobby(_) => @race is none
+      :racing(seen, deadline) => @race is some(race)
+        and race.world.turn <= last_turn
+        and sits_at(self, connection, seen.player)
+        and seen == Picture.of(race.world, seen.player)
+        and deadline == race.deadline
+      :over(ended, viewer) => @race is some(race)
+        and race.world.turn > last_turn
+        and sits_at(self, connection, viewer)
+        and ended == race.world
+    }
   }
 
   player = @player_at(connection)

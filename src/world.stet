@@ -41,7 +41,13 @@ pub fn World.new(take setup: Setup) -> World {
   World { turn: 1, couriers, mail: Mail(setup.cards), setup }
 }
 
-pub fn World.is_over(self) -> Bool { @turn > last_turn }
+pub fn World.is_over(self) -> Bool {
+  // Everyone is told at once that a race is over, so that may depend on nothing that happened in
+  // it.
+  claim result == (@turn > 24)
+
+  @turn > last_turn
+}
 
 // Sends an order from its player's home, in place of any given to that courier this turn.
 pub fn World.send(edit self, courier: CourierId, take steps: List<Step>) {

@@ -27,6 +27,18 @@ test "the right of way goes round among couriers that land together" {
   expect race.mail.items[0].place == :aboard(winner)
 }
 
+test "a race goes on after its last card has been delivered" {
+  var short = small_setup()
+  short.cards.truncate(2)
+  var race = World(short)
+  race.send(ann_a, [:get(0), :give(0)])
+  race.send(bob_a, [:get(1), :give(1)])
+  play_until(edit race, 13)
+  expect race.mail.items.all(item => item.place is :delivered(_))
+  while not race.is_over() { race.play_turn() }
+  expect race.turn == 25
+}
+
 test "an order can be changed or taken back, but only on the turn it's given" {
   var race = World(small_setup())
   race.send(ann_a, [:get(0)])
