@@ -194,8 +194,16 @@ test "a player who's cut off is waited for once, and can come back" with scenari
 test "only the key takes over a seat, and the old connection is then closed" with scenarios {
   with_server(() => {
     rejoins = start_race_with_keys()
-    guess =
-      each("rejoin den cat", "rejoin den {"0".repeat(32)}", rejoins[2].replace("den", "attic"))
+    real = rejoins[2]
+    guess = each(
+      "rejoin den cat",
+      "rejoin den {"0".repeat(32)}",
+      real.replace("den", "attic"),
+      "{real.first_bytes("rejoin den ".size + 1)}",
+      "{real.first_bytes(real.size - 1)}",
+      "{real.first_bytes(real.size - 1)}x",
+      "{real}0",
+    )
     refused = write_bytes("thief", "{guess}\nsend a get 2\n", 1s)
     expect refused.bytes().ends_with("no seat with that key.\nGoodbye.\n") and refused.is_closed()
 
@@ -204,6 +212,17 @@ test "only the key takes over a seat, and the old connection is then closed" wit
     expect old_connection.bytes() == "Your seat has been taken over by another connection.\n"
     expect old_connection.is_closed()
     expect send("laptop", "send a get 2").starts_with("Order for a")
+  })
+}
+
+test "a key is long, and doesn't follow from the seed, the room or the name" with scenarios {
+  with_server(() => {
+    var rejoins = start_race_with_keys()
+    for name in friends { _ = send(name, "quit") }
+    for name in friends { close(name) }
+    rejoins += start_race_with_keys()
+    expect rejoins.all(line => line.size == "rejoin den ".size + 32)
+    expect Set.of(rejoins).size == 6
   })
 }
 

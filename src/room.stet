@@ -46,6 +46,25 @@ type Race { world: Frozen<World>, turn_time: Duration, deadline: MonotonicTime }
 // Once the race has started, a seat's position is its PlayerId.
 pub type Room { seats: List<Seat> = [], race: Race? = none }
   claim @seats.size <= max_players
+  // The only ways to a seat are to join before the race, and to show the seat's key.
+  claim every pub method except [join, rejoin] { nobody_sat_down(old self, self) }
+  claim every pub method {
+    if old @race is not none { same_players(old self, self) }
+  }
+
+spec fn nobody_sat_down(before: Room, after: Room) -> Bool {
+  every seat in after.seats {
+    if seat.presence is :here(_) {
+      any was in before.seats { was.key == seat.key and was.presence == seat.presence }
+    }
+  }
+}
+
+spec fn same_players(before: Room, after: Room) -> Bool {
+  after.seats.size == before.seats.size and every player, seat in after.seats {
+    seat.name == before.seats[player].name and seat.key == before.seats[player].key
+  }
+}
 
 // How far a room has got. Players are told whenever this changes.
 pub type Progress = gathering(names: List<Text>) | turn(Int) | unseated
@@ -114,6 +133,15 @@ pub fn Room.view(self, connection: ConnectionId) -> View {
 }
 
 pub fn Room.join(edit self, name: Name, key: Str, connection: ConnectionId) {
+  claim succeeds
+    == (old @race is none
+      and old @seats.size < max_players
+      and every seat in old @seats { seat.name != name })
+  claim if fails { self == old self }
+  claim if succeeds {
+    @seats == old @seats + [Seat { name, key, presence: :here(connection) }]
+  }
+
   if @race is not none { fail Refusal.started }
   if @seats.size >= max_players { fail Refusal.room_full }
   if @seats.any(seat => seat.name == name) { fail Refusal.name_taken }
@@ -122,6 +150,18 @@ pub fn Room.join(edit self, name: Name, key: Str, connection: ConnectionId) {
 
 // Takes the seat over from any other connection, which may be a dead one that hasn't timed out.
 pub fn Room.rejoin(edit self, key: Str, connection: ConnectionId, now: MonotonicTime) {
+  // It takes the whole key, and that opens no other seat.
+  claim succeeds == any seat in old @seats { seat.key == key }
+  claim if fails { self == old self }
+  claim same_players(old self, self)
+  claim if succeeds {
+    any seat in @seats { seat.key == key and seat.presence == :here(connection) }
+  }
+
+  claim every player, was in old @seats {
+    if was.key != key { @seats[player].presence == was.presence }
+  }
+
   player =
     @seats.find_where(seat => sha256.constant_time_eq(seat.key, key)) else fail Refusal.wrong_key
   was_paused = @is_deserted()
