@@ -191,6 +191,29 @@ test "a player who's cut off is waited for once, and can come back" with scenari
   })
 }
 
+test "a player's couriers carry on if they quit, are cut off or rejoin" with scenarios {
+  with_server(() => {
+    rejoins = start_race_with_keys()
+    letter = each("a", "b", "c")
+    _ = send("cat", "send {letter} get 2 give 2")
+    match each("quit", "cut off", "rejoin") {
+      "quit" => _ = send("cat", "quit")
+      "cut off" => close("cat")
+      else => _ = send("laptop", rejoins[2])
+    }
+
+    var reply = ""
+    for _ in 1..=24 {
+      wait(181s, jumps: 2)
+      reply = receive("ann")
+      _ = receive("bob")
+    }
+
+    expect reply.contains("cat/{letter} delivered card 2 for Wren: first, on the day, +20\n")
+    expect reply.contains("The winner is cat!\n")
+  })
+}
+
 test "only the key takes over a seat, and the old connection is then closed" with scenarios {
   with_server(() => {
     rejoins = start_race_with_keys()

@@ -1,6 +1,7 @@
 // A room holds one group of friends, and the race that they play.
 import sha256
 import ./courier { Order, Step }
+import ./mail { only_moved_on }
 import ./picture { Picture }
 import ./setup { CourierId, Letter, PlayerId, Setup, last_turn, max_players, min_players }
 import ./world { World }
@@ -51,6 +52,29 @@ pub type Room { seats: List<Seat> = [], race: Race? = none }
   claim every pub method {
     if old @race is not none { same_players(old self, self) }
   }
+  // Orders change only by `send` and `cancel`, so the couriers of a player who leaves carry on.
+  claim every pub method except [send, cancel] { orders_in(self) == orders_in(old self) }
+  // Nothing else happens in a race, except by playing one turn.
+  claim every pub method {
+    if old @race is some(was) { @race is some(race) and follows(was.world, race.world) }
+  }
+
+spec fn orders_in(it: Room) -> [Order] {
+  if it.race is some(race) { race.world.orders } else { [] }
+}
+
+spec fn follows(before: World, after: World) -> Bool {
+  after.setup == before.setup
+    and if after.turn == before.turn {
+      after.couriers == before.couriers
+        and after.mail == before.mail
+        and after.events == before.events
+    } else {
+      before.turn <= last_turn
+        and after.turn == before.turn + 1
+        and only_moved_on(before.mail, after.mail)
+    }
+}
 
 spec fn nobody_sat_down(before: Room, after: Room) -> Bool {
   every seat in after.seats {
