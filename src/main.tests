@@ -191,6 +191,28 @@ test "a player who's cut off is waited for once, and can come back" with scenari
   })
 }
 
+test "nothing that one player does puts off the end of a turn" with scenarios {
+  with_server(() => {
+    rejoins = start_race_with_keys()
+    _ = send("ann", "done")
+    _ = send("bob", "done")
+    wait(100s)
+    match each("rejoin", "drop and rejoin", "type") {
+      "rejoin" => _ = send("laptop", rejoins[2])
+      "drop and rejoin" => {
+        close("cat")
+        _ = send("cat", rejoins[2])
+      }
+      else => _ = send("cat", "send a get 2\ncancel a\nlook\nstart")
+    }
+
+    wait(70s)
+    expect receive("ann") == ""
+    wait(10s)
+    expect receive("ann").contains("Turn 2 of 24")
+  })
+}
+
 test "a player's couriers carry on if they quit, are cut off or rejoin" with scenarios {
   with_server(() => {
     rejoins = start_race_with_keys()

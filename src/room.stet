@@ -58,6 +58,29 @@ pub type Room { seats: List<Seat> = [], race: Race? = none }
   claim every pub method {
     if old @race is some(was) { @race is some(race) and follows(was.world, race.world) }
   }
+  // While anyone is connected, nothing restarts the clock of a turn.
+  claim every pub method {
+    if old @race is some(was) and @race is some(race) {
+      race.turn_time == was.turn_time
+        and if is_attended(old self) and is_attended(self) and race.world.turn == was.world.turn {
+          race.deadline == was.deadline
+        }
+    }
+  }
+
+spec fn nobody_sat_down(before: Room, after: Room) -> Bool {
+  every seat in after.seats {
+    if seat.presence is :here(_) {
+      any was in before.seats { was.key == seat.key and was.presence == seat.presence }
+    }
+  }
+}
+
+spec fn same_players(before: Room, after: Room) -> Bool {
+  after.seats.size == before.seats.size and every player, seat in after.seats {
+    seat.name == before.seats[player].name and seat.key == before.seats[player].key
+  }
+}
 
 spec fn orders_in(it: Room) -> [Order] {
   if it.race is some(race) { race.world.orders } else { [] }
@@ -76,17 +99,17 @@ spec fn follows(before: World, after: World) -> Bool {
     }
 }
 
-spec fn nobody_sat_down(before: Room, after: Room) -> Bool {
-  every seat in after.seats {
-    if seat.presence is :here(_) {
-      any was in before.seats { was.key == seat.key and was.presence == seat.presence }
-    }
-  }
+spec fn is_attended(it: Room) -> Bool {
+  any seat in it.seats { seat.presence is :here(_) }
 }
 
-spec fn same_players(before: Room, after: Room) -> Bool {
-  after.seats.size == before.seats.size and every player, seat in after.seats {
-    seat.name == before.seats[player].name and seat.key == before.seats[player].key
+// A new turn gets one turn's time, and so does one that's resumed after a pause.
+spec fn clock_starts_now(before: Room, after: Room, now: MonotonicTime) -> Bool {
+  if after.race is some(race) and is_attended(after) {
+    was_running = is_attended(before) and before.race?.world.turn == race.world.turn
+    was_running or race.deadline == now + race.turn_time
+  } else {
+    true
   }
 }
 
@@ -174,6 +197,8 @@ pub fn Room.join(edit self, name: Name, key: Str, connection: ConnectionId) {
 
 // Takes the seat over from any other connection, which may be a dead one that hasn't timed out.
 pub fn Room.rejoin(edit self, key: Str, connection: ConnectionId, now: MonotonicTime) {
+  claim clock_starts_now(old self, self, now)
+
   // It takes the whole key, and that opens no other seat.
   claim succeeds == any seat in old @seats { seat.key == key }
   claim if fails { self == old self }
@@ -196,6 +221,8 @@ pub fn Room.rejoin(edit self, key: Str, connection: ConnectionId, now: Monotonic
 
 // `has_quit` is false if the connection just ended, and the player may be trying to get back.
 pub fn Room.leave(edit self, connection: ConnectionId, has_quit: Bool, now: MonotonicTime) {
+  claim clock_starts_now(old self, self, now)
+
   player = @seat_of(connection) else return
   if @race is none {
     @seats.remove(player)
@@ -214,6 +241,9 @@ pub fn Room.start(
   turn_time: Duration,
   now: MonotonicTime,
 ) {
+  claim clock_starts_now(old self, self, now)
+  claim if succeeds { @race?.turn_time == turn_time }
+
   _ = @player_at(connection)
   if @race is not none { fail Refusal.started }
   if @seats.size < min_players { fail Refusal.too_few }
@@ -261,6 +291,8 @@ pub fn Room.cancel(edit self, connection: ConnectionId, letter: Letter) {
 }
 
 pub fn Room.mark_done(edit self, connection: ConnectionId, now: MonotonicTime) {
+  claim clock_starts_now(old self, self, now)
+
   _ = @running_race()
   @seats[@player_at(connection)].is_done = true
   @end_turn_if_all_done(now)
@@ -268,13 +300,28 @@ pub fn Room.mark_done(edit self, connection: ConnectionId, now: MonotonicTime) {
 
 fn Room.is_racing(self) -> Bool { @race is some(race) and not race.world.is_over() }
 
+spec fn has_run_out(it: Room, now: MonotonicTime) -> Bool {
+  it.race is some(race)
+    and race.world.turn <= last_turn
+    and is_attended(it)
+    and now >= race.deadline
+}
+
 pub fn Room.is_due(self, now: MonotonicTime) -> Bool {
+  claim if has_run_out(self, now) { result }
+
   @race is some(race) and now >= race.deadline and (@is_racing() or @is_deserted())
 }
 
 // Ends the turn if its time is up, and any orders that were given are sent. But if nobody is here,
 // it's the pause that has run out, and the race is given up.
 pub fn Room.watch_clock(edit self, now: MonotonicTime) {
+  claim clock_starts_now(old self, self, now)
+  claim if old @race is some(was) {
+    @race is some(race)
+      and race.world.turn == was.world.turn + if has_run_out(old self, now) { 1 } else { 0 }
+  }
+
   if not @is_due(now) { return }
   if @is_deserted() {
     for edit seat in @seats { seat.presence = :quit }

@@ -72,5 +72,10 @@ fn main() {
   with_server(port, 2, () => {
     clients = start_race(port, "quiet", 3)
     _ = read_until(clients[0], "===== Turn")
+
+    // Nor is the race held up by a player who asks for 12 MB, and never reads it.
+    stalled = start_race(port, "stalled", 3)
+    stalled[2].add("help\n".repeat(10_000).bytes)
+    _ = read_until(stalled[0], "Turn 2 of 24")
   })
 }
