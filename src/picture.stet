@@ -41,12 +41,11 @@ pub fn Picture.of(race: World, player: PlayerId) -> Picture {
   claim result.setup == race.setup
   claim result.orders == race.orders.filter(order => order.courier.player == player)
 
-  // The news is true, and none that has arrived is held back.
-  claim every event in result.news { race.events.has(event) }
-  claim every event in race.events {
+  // The news is true and in order, and none that has arrived is held back.
+  claim result.news == race.events.filter(event => {
     is_secret = quotes_an_order(event.fact) and event.courier.player != player
-    if not is_secret and could_reach(event.spot, result.here) { result.news.has(event) }
-  }
+    not is_secret and could_reach(event.spot, result.here)
+  })
 
   here = race.setup.home_spot(player, race.turn)
   Picture {

@@ -1,4 +1,6 @@
 // A room holds one group of friends, and the race that they play.
+part privacy
+
 import sha256
 import ./courier { Order, Step }
 import ./mail { only_moved_on }
@@ -54,6 +56,14 @@ pub type Room { seats: List<Seat> = [], race: Race? = none }
   }
   // Orders change only by `send` and `cancel`, so the couriers of a player who leaves carry on.
   claim every pub method except [send, cancel] { orders_in(self) == orders_in(old self) }
+  // Not even those can touch an order that left on an earlier turn.
+  claim every pub method {
+    every order: Order {
+      if old @race is some(was) and order.sent.turn < was.world.turn {
+        orders_in(self).has(order) == orders_in(old self).has(order)
+      }
+    }
+  }
   // Nothing else happens in a race, except by playing one turn.
   claim every pub method {
     if old @race is some(was) { @race is some(race) and follows(was.world, race.world) }
@@ -271,6 +281,25 @@ spec fn has_order(it: Room, order: Order) -> Bool {
 
 pub fn Room.send(edit self, connection: ConnectionId, letter: Letter, steps: [Step]) {
   claim only_own_orders_changed(old self, self, connection)
+  claim if fails { self == old self }
+
+  // Any order that names real cards is sent as it was given, whatever has become of them.
+  claim succeeds
+    == (old @race is some(was)
+      and was.world.turn <= last_turn
+      and is_seated(old self, connection)
+      and every step in steps {
+        if step is :get(id) | :give(id) { id < was.world.setup.cards.size }
+      })
+
+  claim if succeeds {
+    @race is some(race)
+      and race.world.orders.last() is some(order)
+      and sits_at(self, connection, order.courier.player)
+      and order.courier.letter == letter
+      and order.steps == steps
+      and order.sent == race.world.setup.home_spot(order.courier.player, race.world.turn)
+  }
 
   cards = @running_race().setup.cards.size
   if steps.any(step => step is :get(id) | :give(id) and id >= cards) { fail Refusal.no_such_card }
@@ -280,6 +309,7 @@ pub fn Room.send(edit self, connection: ConnectionId, letter: Letter, steps: [St
 
 pub fn Room.cancel(edit self, connection: ConnectionId, letter: Letter) {
   claim only_own_orders_changed(old self, self, connection)
+  claim if fails { self == old self }
 
   courier = CourierId { player: @player_at(connection), letter }
   running = @running_race()

@@ -1,0 +1,64 @@
+// Proves that a room's answer to a command gives nothing away. Nothing calls this code.
+part of room
+
+// Every command that a seated player can have refused. Add a case for each new one.
+pub type Request =
+  | start(seed: u64, Duration)
+  | send(Letter, List<Step>)
+  | cancel(Letter)
+  | done
+  | view
+
+fn refusal_of(
+  edit it: Room,
+  connection: ConnectionId,
+  request: Request,
+  now: MonotonicTime,
+) -> Refusal? {
+  {
+    match request {
+      :start(seed, turn_time) => it.start(connection, seed, turn_time, now)
+      :send(letter, steps) => it.send(connection, letter, steps)
+      :cancel(letter) => it.cancel(connection, letter)
+      :done => it.mark_done(connection, now)
+      :view => _ = it.view(connection)
+    }
+  } catch refusal {
+    return refusal
+  }
+
+  none
+}
+
+spec fn own_orders(race: World, player: PlayerId) -> [Order] {
+  race.orders.filter(order => order.courier.player == player)
+}
+
+// The two races may differ in all else: the cards, the couriers, the events, the rivals' orders,
+// and which rivals are connected or done.
+spec fn look_alike(one: Room, other: Room, connection: ConnectionId) -> Bool {
+  one.seat_of(connection) is some(player)
+    and other.seat_of(connection) == player
+    and one.race is some(a)
+    and other.race is some(b)
+    and a.world.setup == b.world.setup
+    and a.world.turn == b.world.turn
+    and own_orders(a.world, player) == own_orders(b.world, player)
+}
+
+// Whether a command is refused during a race, and why, depends only on the deal, the turn and the
+// player's own orders.
+pub fn refusals_tell_nothing(
+  edit one: Room,
+  edit other: Room,
+  connection: ConnectionId,
+  request: Request,
+  now: MonotonicTime,
+) -> ProofOnly<Bool> fails nothing {
+  claim result
+
+  spec were_alike = look_alike(one, other, connection)
+  first = refusal_of(edit one, connection, request, now)
+  second = refusal_of(edit other, connection, request, now)
+  proof_only(not were_alike or first == second)
+}
