@@ -139,6 +139,58 @@ test "rivals are told nothing of an order, and hear of its effects later" with s
   })
 }
 
+// Tries every command that could give something away, and takes back the orders.
+fn questions(turn: Int) -> Text {
+  var lines: List<Text> = ["look", "cards", "map", "map {turn}", "routes", "start", "join den dan"]
+  for card in 1..=3 {
+    lines += ["send a get {card}", "send b give {card}", "send c get {card} give {card}"]
+  }
+
+  lines += ["send a fly neptune", "cancel a", "cancel b", "cancel c", "cancel c"]
+  lines.join("\n")
+}
+
+// All that Ann is sent on each turn up to `last`, while Cat types these lines on these turns.
+fn anns_transcript(cats_lines: [(Int, Text)], last: Int) -> List<Text> {
+  var turns = List<Text>()
+  with_server(() => {
+    start_race()
+    var board = ""
+    for turn in 1..=last {
+      typed = cats_lines.filter(((when, _)) => when == turn).map(((_, line)) => line)
+      _ = send("cat", "{typed.join("\n")}\nrules")
+      answers = send("ann", questions(turn))
+      _ = send("cat", "done")
+      turns.push(board + answers + send("ann", "done"))
+      _ = send("bob", "done")
+      board = receive("ann")
+    }
+  })
+
+  turns
+}
+
+// The turn on which Ann is first sent anything different because Cat also types `secret`.
+fn first_noticed(lines: List<(Int, Text)>, secret: (Int, Text), last: Int) -> Int? {
+  (plain, changed) = (anns_transcript(lines, last), anns_transcript(lines + [secret], last))
+  (try List.filled_by(last, i => plain[i] != changed[i]).find(true)) + 1
+}
+
+test "no reply changes until the news of a card's collection has arrived" with scenarios {
+  expect first_noticed([], (1, "send a get 2 give 2"), 5) == 5
+}
+
+test "no reply changes until the news of a card's delivery has arrived" with scenarios {
+  // From where Neptune was on turn 7, Jupiter is 479 away on turn 11, and 466 on turn 12.
+  expect first_noticed([(1, "send a get 2 fly neptune")], (3, "send a give 2"), 12) == 12
+}
+
+test "no reply changes because a rival has quit, is done, or gave an order that moves nothing"
+    with scenarios {
+  secret = each("quit", "done", "send a give 2", "send a get 2\ncancel a")
+  expect first_noticed([], (2, secret), 24) is none
+}
+
 test "an order names a real card, and can be canceled until the turn ends" with scenarios {
   with_server(() => {
     start_race()
