@@ -2,7 +2,7 @@
 // it finds on the planet where it has landed.
 import ./mail { Mail, Setback, only_moved_on }
 import ./setup { CardId, CourierId, Setup }
-import ./sky { Flight, Planet, Sky, Spot, could_reach, reaches }
+import ./sky { Flight, Planet, Sky, Spot, could_reach, passes, reaches }
 
 pub type Step = fly(Planet) | get(CardId) | give(CardId)
 
@@ -29,13 +29,47 @@ pub fn Courier.new(id: CourierId, home: Planet) -> Courier {
   Courier { id, whereabouts: :landed(home, 0) }
 }
 
+pub spec fn is_at(whereabouts: Whereabouts, sky: Sky, spot: Spot) -> Bool {
+  match whereabouts {
+    :landed(planet, _) => spot == sky.spot(planet, spot.turn)
+    :flying(flight) => passes(flight, spot)
+  }
+}
+
 pub fn Whereabouts.spot(self, sky: Sky, turn: Int) -> Spot {
-  claim result.turn == turn
+  claim result.turn == turn and is_at(self, sky, result)
 
   match self {
     :landed(planet, _) => sky.spot(planet, turn)
     :flying(flight) => flight.spot(turn)
   }
+}
+
+// A courier that's flying has set off by this turn, and isn't overdue. Its flight ends where the
+// planet will be.
+pub spec fn is_on_course(whereabouts: Whereabouts, sky: Sky, turn: Int) -> Bool {
+  if whereabouts is :flying(flight) {
+    flight.from.turn <= turn <= flight.to.turn
+      and flight.to == sky.spot(flight.planet, flight.to.turn)
+  } else {
+    true
+  }
+}
+
+// A flight is over on the turn that it arrives.
+pub spec fn on_turn(whereabouts: Whereabouts, turn: Int) -> Whereabouts {
+  match whereabouts {
+    :flying(flight) if flight.to.turn == turn => :landed(flight.planet, turn)
+    else => whereabouts
+  }
+}
+
+pub spec fn is_next(before: Whereabouts, after: Whereabouts, sky: Sky, turn: Int) -> Bool {
+  after == before
+    or (after is :flying(flight)
+      and is_at(before, sky, flight.from)
+      and flight.from.turn == turn
+      and flight.to == sky.spot(flight.planet, flight.to.turn))
 }
 
 // The turn on which the courier landed, or is going to.
@@ -78,6 +112,9 @@ pub fn Courier.work(edit self, edit mail: Mail, setup: Setup, turn: Int) -> List
   claim @id == old @id and @order == old @order
   claim only_moved_on(old mail, mail)
 
+  // It lands when its flight ends, and can only set off from where it is.
+  claim is_next(on_turn(old @whereabouts, turn), @whereabouts, setup.sky, turn)
+
   var acts = List<Act>()
   if @whereabouts is :flying(flight) and flight.to.turn == turn {
     acts.push(:landed(flight.planet))
@@ -103,6 +140,8 @@ fn Courier.try_step(
 ) -> Bool {
   claim @id == old @id and @order == old @order
   claim only_moved_on(old mail, mail)
+  claim is_next(old @whereabouts, @whereabouts, setup.sky, turn)
+  claim if result { @whereabouts == old @whereabouts }
 
   match step {
     :fly(planet) => return @head_for(planet, setup.sky, turn, edit acts)

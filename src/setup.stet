@@ -36,6 +36,8 @@ pub data Card { birthday: Birthday, office: Planet }
 pub data Setup { sky: Sky, players: List<Player>, cards: List<Card> }
 
 pub fn Setup.home_spot(self, player: PlayerId, turn: Int) -> Spot {
+  claim player < @players.size and result == @sky.spot(@players[player].home, turn)
+
   @sky.spot(@players[player].home, turn)
 }
 

@@ -92,6 +92,9 @@ pub data Flight { from: Spot, to: Spot, planet: Planet } where from.turn < to.tu
 
 // The flight that meets the planet soonest.
 pub fn Sky.flight(self, from: Spot, planet: Planet) -> Flight {
+  claim result.from == from and result.planet == planet
+  claim result.to == @spot(planet, result.to.turn)
+
   var turns = 1
   loop {
     to = @spot(planet, from.turn + turns)
@@ -100,9 +103,26 @@ pub fn Sky.flight(self, from: Spot, planet: Planet) -> Flight {
   }
 }
 
+// Whether the flight is at that place at that time. It covers its line at a steady pace.
+pub spec fn passes(flight: Flight, spot: Spot) -> Bool {
+  (start, end) = (flight.from.point, flight.to.point)
+  (flown, total) = (spot.turn - flight.from.turn, flight.to.turn - flight.from.turn)
+  spot == flight.from
+    or spot == flight.to
+    or (0 < flown < total
+      and spot.point.x - start.x == share(end.x - start.x, flown, total)
+      and spot.point.y - start.y == share(end.y - start.y, flown, total))
+}
+
+spec fn share(distance: Int, flown: Int, total: Int) -> Int {
+  opaque
+  if total > 0 { distance * flown / total } else { 0 }
+}
+
 pub fn Flight.spot(self, turn: Int) -> Spot {
   require @from.turn <= turn <= @to.turn
   claim result.turn == turn
+  claim passes(self, result)
 
   (start, end) = (@from.point, @to.point)
   (flown, total) = (turn - @from.turn, @to.turn - @from.turn)

@@ -1,8 +1,10 @@
 // What's really happening in a race. Players are only shown a Picture of it, until it's over.
-import ./courier { Act, Courier, Order, Step, Whereabouts, order_in_force }
-import ./mail { Mail, only_moved_on }
+import ./courier {
+  Act, Courier, Order, Step, Whereabouts, is_at, is_next, is_on_course, on_turn, order_in_force,
+}
+import ./mail { Item, Mail, only_moved_on }
 import ./setup { CourierId, Letter, Setup, last_turn }
-import ./sky { Spot }
+import ./sky { Sky, Spot }
 
 pub type Fact =
   | heard(Order)
@@ -21,6 +23,9 @@ pub type World {
   pub readonly orders: List<Order> = [],  // all that have been sent, oldest first
   pub readonly events: List<Event> = [],
 }
+  // No two couriers share an id.
+  claim every i, courier in @couriers { 3 * courier.id.player + Int(courier.id.letter) == i }
+  claim every courier in @couriers { is_on_course(courier.whereabouts, @setup.sky, @turn) }
   claim every method { only_moved_on(old @mail, @mail) }
   claim every method { @turn >= old @turn and @setup == old @setup }
   // An order that left on an earlier turn can't be called back or changed, and none is backdated.
@@ -31,6 +36,15 @@ pub type World {
   }
 
 pub fn World.new(take setup: Setup) -> World {
+  claim result.setup == old setup and result.turn == 1
+  claim result.orders.is_empty() and result.events.is_empty()
+  claim result.mail.items == result.setup.cards.map(card => Item { card, place: :at_office })
+  claim result.couriers.size == 3 * result.setup.players.size
+  claim every courier in result.couriers {
+    courier.order is none
+      and courier.whereabouts == :landed(result.setup.players[courier.id.player].home, 0)
+  }
+
   var couriers = List<Courier>()
   for player, seat in setup.players {
     for letter in Letter.all {
@@ -79,22 +93,76 @@ pub fn World.play_turn(edit self) {
 
   claim @turn == old @turn + 1 and @orders == old @orders and @setup == old @setup
 
+  // No courier jumps, and each event is stamped with this turn and the place where its courier is.
+  claim every i, was in old @couriers { moved_on(was, @couriers[i], @setup.sky, old @turn) }
+  claim (old @events).is_prefix_of(@events)
+  claim every at in old @events.size..@events.size {
+    any was in old @couriers { is_stamped(@events[at], was, @setup.sky, old @turn) }
+  }
+
   for i in 0..@couriers.size {
     if @couriers[i].listen(@orders, @setup.sky, @turn) is some(order) { @record(i, :heard(order)) }
   }
 
-  for i in @queue() {
-    for act in @couriers[i].work(edit @mail, @setup, @turn) { @record(i, :did(act)) }
-    @record(i, :sighted(@couriers[i].whereabouts))
-    @record(i, :reported(@couriers[i]))
+  spec listening = self
+  queue = @queue()
+  for served, i in queue {
+    invariant @couriers.size == listening.couriers.size
+      and @turn == listening.turn
+      and @setup == listening.setup
+      and @orders == listening.orders
+    invariant every k in served..queue.size { @couriers[queue[k]] == listening.couriers[queue[k]] }
+    invariant every k in 0..served {
+      moved_on(listening.couriers[queue[k]], @couriers[queue[k]], @setup.sky, @turn)
+        and @couriers[queue[k]].order == listening.couriers[queue[k]].order
+    }
+
+    invariant (old @events).is_prefix_of(@events)
+    invariant every at in old @events.size..@events.size {
+      any was in old @couriers { is_stamped(@events[at], was, @setup.sky, old @turn) }
+    }
+
+    @serve(i)
   }
 
   @turn += 1
 }
 
+spec fn moved_on(was: Courier, now: Courier, sky: Sky, turn: Int) -> Bool {
+  now.id == was.id and is_next(on_turn(was.whereabouts, turn), now.whereabouts, sky, turn)
+}
+
+spec fn is_stamped(event: Event, courier: Courier, sky: Sky, turn: Int) -> Bool {
+  event.courier == courier.id
+    and event.spot.turn == turn
+    and is_at(courier.whereabouts, sky, event.spot)
+}
+
+fn World.serve(edit self, i: Size) {
+  claim i < @couriers.size and @couriers == (old @couriers).with_item_at(i, @couriers[i])
+  claim @turn == old @turn
+    and @orders == old @orders
+    and @couriers[i].order == old @couriers[i].order
+  claim moved_on(old @couriers[i], @couriers[i], @setup.sky, @turn)
+  claim (old @events).is_prefix_of(@events)
+  claim every at in old @events.size..@events.size {
+    is_stamped(@events[at], old @couriers[i], @setup.sky, @turn)
+  }
+
+  for act in @couriers[i].work(edit @mail, @setup, @turn) { @record(i, :did(act)) }
+  @record(i, :sighted(@couriers[i].whereabouts))
+  @record(i, :reported(@couriers[i]))
+}
+
 // The order in which couriers are served: whoever landed first goes first. Among those that landed
 // together, the right of way passes to the next player each turn.
 fn World.queue(self) -> List<Size> {
+  claim result.size == @couriers.size and every i in result { i < @couriers.size }
+  claim every i in 0..@couriers.size { result.has(i) }
+  claim every k in 0..result.size {
+    every j in 0..k { result[j] != result[k] }
+  }
+
   var queue = List.filled_by(@couriers.size, i => Size(i))
   queue.sort_by(i => {
     arrival = @couriers[i].whereabouts.arrival()
@@ -105,6 +173,12 @@ fn World.queue(self) -> List<Size> {
 }
 
 fn World.record(edit self, position: Size, take fact: Fact) {
+  claim self == World { ..old self, events: @events }
+  claim @events.size == old @events.size + 1 and (old @events).is_prefix_of(@events)
+  claim position < @couriers.size
+  claim @events[old @events.size].fact == old fact
+  claim is_stamped(@events[old @events.size], @couriers[position], @setup.sky, @turn)
+
   courier = @couriers[position]
   spot = courier.whereabouts.spot(@setup.sky, @turn)
   @events.push(Event { courier: courier.id, spot, fact })
