@@ -1,7 +1,7 @@
 // A courier, and how it hears and follows orders. It only ever acts on what's aboard, and on what
 // it finds on the planet where it has landed.
-import ./mail { Mail, Setback, only_moved_on }
-import ./setup { CardId, CourierId, Setup }
+import ./mail { Mail, Setback, bag_size, cards_in, carrier, only_moved_on }
+import ./setup { Card, CardId, CourierId, Setup }
 import ./sky { Flight, Planet, Sky, Spot, could_reach, passes, reaches }
 
 pub type Step = fly(Planet) | get(CardId) | give(CardId)
@@ -80,7 +80,15 @@ pub fn Whereabouts.arrival(self) -> Int {
   }
 }
 
+// The steps of its order that the courier hasn't finished.
+pub spec fn to_do(courier: Courier) -> [Step] {
+  order = courier.order else return []
+  order.steps[min(courier.steps_done, order.steps.size)..]
+}
+
 pub fn Courier.steps_left(self) -> List<Step> {
+  claim result == to_do(self)
+
   order = @order else return []
   copy order.steps[@steps_done..]
 }
@@ -98,6 +106,9 @@ pub fn Courier.listen(edit self, orders: [Order], sky: Sky, turn: Int) -> Order?
   claim @id == old @id and @whereabouts == old @whereabouts
   claim @order == order_in_force(old self, orders, (old @whereabouts).spot(sky, turn))
   claim if result is none { self == old self }
+  claim if result is some(order) {
+    @order == order and old @order != order and to_do(self) == order.steps
+  }
 
   here = @whereabouts.spot(sky, turn)
   position = try orders.find_last_where(order => order.courier == @id and reaches(order.sent, here))
@@ -107,13 +118,105 @@ pub fn Courier.listen(edit self, orders: [Order], sky: Sky, turn: Int) -> Order?
   @order
 }
 
+// The planet where a step is done.
+pub spec fn goal(step: Step, cards: [Card]) -> Planet? {
+  match step {
+    :fly(planet) => planet
+    :get(id) => cards.get(id)?.office
+    :give(id) => cards.get(id)?.birthday.planet
+  }
+}
+
+pub spec fn is_on(whereabouts: Whereabouts, planet: Planet?) -> Bool {
+  whereabouts is :landed(here, _) and planet == here
+}
+
+// A courier does only what one of its steps says, and deals with a card only on the step's planet.
+// All that it can know from afar is what's in its own bag.
+pub spec fn is_called_for(act: Act, steps: [Step], here: Whereabouts, cards: [Card]) -> Bool {
+  match act {
+    :landed(planet) => is_on(here, planet)
+    :set_off(flight) => any step in steps { goal(step, cards) == flight.planet }
+    :collected(id) => steps.has(:get(id)) and is_on(here, goal(:get(id), cards))
+    :delivered(id) => steps.has(:give(id)) and is_on(here, goal(:give(id), cards))
+    :gave_up(step, why) =>
+      steps.has(step) and (why is :not_aboard or is_on(here, goal(step, cards)))
+  }
+}
+
+// The cards that move are just those that the acts tell of, and it's this courier that has them.
+pub spec fn accounts_for(
+  acts: [Act],
+  courier: CourierId,
+  before: Mail,
+  after: Mail,
+  turn: Int,
+) -> Bool {
+  after.items.size == before.items.size and every id, item in before.items {
+    (was, now) = (item.place, after.items[id].place)
+    acts.has(:collected(id)) == (was is :at_office and now is not :at_office)
+      and acts.has(:delivered(id)) == (was is not :delivered(_) and now is :delivered(_))
+      and (now == was or carrier(now) == courier)
+      and if now != was and now is :delivered(delivery) { delivery.turn == turn }
+  }
+}
+
+// A step is over once it's done, or the courier has said why it can't be.
+spec fn is_settled(
+  step: Step,
+  courier: CourierId,
+  here: Whereabouts,
+  acts: [Act],
+  mail: Mail,
+) -> Bool {
+  match step {
+    :fly(planet) => is_on(here, planet)
+    :get(id) => (id < mail.items.size and carrier(mail.items[id].place) == courier)
+      or acts.has(:gave_up(step, :not_there))
+      or acts.has(:gave_up(step, :bag_full))
+    :give(id) => acts.has(:delivered(id)) or acts.has(:gave_up(step, :not_aboard))
+  }
+}
+
+// A courier never idles. It's flying to where the step is done, or is there before the birthday.
+spec fn is_working_on(step: Step, whereabouts: Whereabouts, cards: [Card], turn: Int) -> Bool {
+  match whereabouts {
+    :flying(flight) => goal(step, cards) == flight.planet
+    :landed(here, _) => goal(step, cards) == here
+      and step is :give(id)
+      and id < cards.size
+      and turn < cards[id].birthday.turn
+  }
+}
+
+pub spec fn is_busy(courier: Courier, cards: [Card], turn: Int) -> Bool {
+  step = to_do(courier).first() else return true
+  is_working_on(step, courier.whereabouts, cards, turn)
+}
+
 // Follows the order that the courier has, as far as it can this turn.
 pub fn Courier.work(edit self, edit mail: Mail, setup: Setup, turn: Int) -> List<Act> {
   claim @id == old @id and @order == old @order
   claim only_moved_on(old mail, mail)
 
-  // It lands when its flight ends, and can only set off from where it is.
-  claim is_next(on_turn(old @whereabouts, turn), @whereabouts, setup.sky, turn)
+  claim cards_in(mail) == cards_in(old mail)
+  claim accounts_for(result, @id, old mail, mail, turn)
+  spec here = on_turn(old @whereabouts, turn)
+  spec steps = to_do(old self)
+  spec cards = cards_in(old mail)
+
+  // It lands when its flight ends, and only sets off from where it is, for its next step.
+  claim is_next(here, @whereabouts, setup.sky, turn)
+  claim if to_do(self).is_empty() { @whereabouts == here }
+  claim every act in result { is_called_for(act, steps, here, cards) }
+
+  // It takes its steps in order, leaves none out, and gets on with the next.
+  claim to_do(self).size <= steps.size and to_do(self) == steps[steps.size - to_do(self).size..]
+  claim every k in 0..steps.size - to_do(self).size {
+    is_settled(steps[k], @id, here, result, mail)
+  }
+
+  claim is_busy(self, cards, turn)
 
   var acts = List<Act>()
   if @whereabouts is :flying(flight) and flight.to.turn == turn {
@@ -121,7 +224,14 @@ pub fn Courier.work(edit self, edit mail: Mail, setup: Setup, turn: Int) -> List
     @whereabouts = :landed(flight.planet, turn)
   }
 
-  for step in @steps_left() {
+  for at, step in @steps_left() {
+    invariant @id == old @id and @order == old @order and @whereabouts == here
+    invariant @steps_done == old @steps_done + at
+    invariant only_moved_on(old mail, mail) and cards_in(mail) == cards
+    invariant accounts_for(acts, @id, old mail, mail, turn)
+    invariant every act in acts { is_called_for(act, steps, here, cards) }
+    invariant every k in 0..at { is_settled(steps[k], @id, here, acts, mail) }
+
     if not @try_step(step, edit mail, setup, turn, edit acts) { break }
     @steps_done += 1
   }
@@ -141,7 +251,32 @@ fn Courier.try_step(
   claim @id == old @id and @order == old @order
   claim only_moved_on(old mail, mail)
   claim is_next(old @whereabouts, @whereabouts, setup.sky, turn)
-  claim if result { @whereabouts == old @whereabouts }
+  claim @steps_done == old @steps_done and cards_in(mail) == cards_in(old mail)
+  claim (old acts).is_prefix_of(acts)
+  claim accounts_for(acts[old acts.size..], @id, old mail, mail, turn)
+  claim every act in acts[old acts.size..] {
+    is_called_for(act, [step], old @whereabouts, cards_in(mail))
+  }
+
+  claim if result {
+    @whereabouts == old @whereabouts and is_settled(step, @id, @whereabouts, acts, mail)
+  } else {
+    is_working_on(step, @whereabouts, cards_in(mail), turn)
+  }
+
+  // It only gives up for a true reason.
+  claim every act in acts[old acts.size..] {
+    match act {
+      :gave_up(:get(id), :not_there) =>
+        id < mail.items.size and mail.items[id].place is not :at_office
+      :gave_up(:get(_), :bag_full) =>
+        mail.items.count(item => item.place == :aboard(@id)) >= bag_size
+      :gave_up(:give(id), :not_aboard) =>
+        id < mail.items.size and mail.items[id].place != :aboard(@id)
+      :gave_up(_, _) => false
+      else => true
+    }
+  }
 
   match step {
     :fly(planet) => return @head_for(planet, setup.sky, turn, edit acts)

@@ -45,6 +45,17 @@ pub spec fn only_moved_on(before: Mail, after: Mail) -> Bool {
   }
 }
 
+pub spec fn cards_in(mail: Mail) -> [Card] { mail.items.map(item => item.card) }
+
+// The courier that collected the card, if one has.
+pub spec fn carrier(place: Place) -> CourierId? {
+  match place {
+    :at_office => none
+    :aboard(courier) => courier
+    :delivered(delivery) => delivery.courier
+  }
+}
+
 pub fn Mail.new(cards: [Card]) -> Mail {
   Mail { items: cards.map(card => Item { card, place: :at_office }) }
 }
