@@ -1,8 +1,9 @@
 // What's really happening in a race. Players are only shown a Picture of it, until it's over.
 import ./courier {
-  Act, Courier, Order, Step, Whereabouts, is_at, is_next, is_on_course, on_turn, order_in_force,
+  Act, Courier, Order, Step, Whereabouts, is_at, is_busy, is_called_for, is_next, is_on_course,
+  on_turn, order_in_force,
 }
-import ./mail { Item, Mail, only_moved_on }
+import ./mail { Item, Mail, cards_in, carrier, only_moved_on }
 import ./setup { CourierId, Letter, Setup, last_turn }
 import ./sky { Sky, Spot }
 
@@ -23,8 +24,10 @@ pub type World {
   pub readonly orders: List<Order> = [],  // all that have been sent, oldest first
   pub readonly events: List<Event> = [],
 }
+  // The race has just the cards that were dealt.
+  claim cards_in(@mail) == @setup.cards
   // No two couriers share an id.
-  claim every i, courier in @couriers { 3 * courier.id.player + Int(courier.id.letter) == i }
+  claim every i, courier in @couriers { position(courier.id) == i }
   claim every courier in @couriers { is_on_course(courier.whereabouts, @setup.sky, @turn) }
   claim every method { only_moved_on(old @mail, @mail) }
   claim every method { @turn >= old @turn and @setup == old @setup }
@@ -34,6 +37,8 @@ pub type World {
       if order.sent.turn < old @turn { @orders.has(order) == (old @orders).has(order) }
     }
   }
+
+spec fn position(id: CourierId) -> Int { 3 * id.player + Int(id.letter) }
 
 pub fn World.new(take setup: Setup) -> World {
   claim result.setup == old setup and result.turn == 1
@@ -100,9 +105,17 @@ pub fn World.play_turn(edit self) {
     any was in old @couriers { is_stamped(@events[at], was, @setup.sky, old @turn) }
   }
 
-  for i in 0..@couriers.size {
-    if @couriers[i].listen(@orders, @setup.sky, @turn) is some(order) { @record(i, :heard(order)) }
+  // Every courier gets on with its order, and does nothing that its order doesn't call for.
+  claim every courier in @couriers { is_busy(courier, @setup.cards, old @turn) }
+  claim every at in old @events.size..@events.size {
+    obeys(@events[at], old @couriers, @couriers, @setup, old @turn)
   }
+
+  // A card changes hands only with an event, on the planet of its post office or its recipient.
+  claim tells_of_every_move(@events[old @events.size..], old @mail, @mail, old @turn)
+  claim every at in old @events.size..@events.size { is_in_its_place(@events[at], @setup) }
+
+  @hear_orders()
 
   spec listening = self
   queue = @queue()
@@ -122,6 +135,15 @@ pub fn World.play_turn(edit self) {
       any was in old @couriers { is_stamped(@events[at], was, @setup.sky, old @turn) }
     }
 
+    invariant every k in 0..served { is_busy(@couriers[queue[k]], @setup.cards, @turn) }
+    invariant every at in old @events.size..@events.size {
+      obeys(@events[at], old @couriers, listening.couriers, @setup, @turn)
+    }
+
+    invariant only_moved_on(old @mail, @mail)
+    invariant tells_of_every_move(@events[old @events.size..], old @mail, @mail, @turn)
+    invariant every at in old @events.size..@events.size { is_in_its_place(@events[at], @setup) }
+
     @serve(i)
   }
 
@@ -138,6 +160,85 @@ spec fn is_stamped(event: Event, courier: Courier, sky: Sky, turn: Int) -> Bool 
     and is_at(courier.whereabouts, sky, event.spot)
 }
 
+spec fn obeys(event: Event, before: [Courier], after: [Courier], setup: Setup, turn: Int) -> Bool {
+  i = position(event.courier)
+  i < before.size
+    and i < after.size
+    and is_ordered(event.fact, before[i].whereabouts, after[i].order, setup, turn)
+}
+
+spec fn is_ordered(fact: Fact, was: Whereabouts, held: Order?, setup: Setup, turn: Int) -> Bool {
+  match fact {
+    :heard(order) => held == order
+    :did(act) => is_called_for(
+      act,
+      if held is some(order) { order.steps } else { [] },
+      on_turn(was, turn),
+      setup.cards,
+    )
+    :sighted(_) | :reported(_) => true
+  }
+}
+
+spec fn is_in_its_place(event: Event, setup: Setup) -> Bool {
+  match event.fact {
+    :did(:landed(planet)) => event.spot == setup.sky.spot(planet, event.spot.turn)
+    :did(:collected(id)) => id < setup.cards.size
+      and event.spot == setup.sky.spot(setup.cards[id].office, event.spot.turn)
+    :did(:delivered(id)) => id < setup.cards.size
+      and event.spot == setup.sky.spot(setup.cards[id].birthday.planet, event.spot.turn)
+    else => true
+  }
+}
+
+spec fn tells_of(events: [Event], courier: CourierId?, act: Act) -> Bool {
+  any event in events { courier == event.courier and event.fact == :did(act) }
+}
+
+spec fn tells_of_every_move(events: [Event], before: Mail, after: Mail, turn: Int) -> Bool {
+  after.items.size == before.items.size and every id, item in before.items {
+    (was, now) = (item.place, after.items[id].place)
+    (if was is :at_office and now is not :at_office {
+      tells_of(events, carrier(now), :collected(id))
+    })
+      and if now != was and now is :delivered(delivery) {
+        delivery.turn == turn and tells_of(events, delivery.courier, :delivered(id))
+      }
+  }
+}
+
+fn World.hear_orders(edit self) {
+  claim self == World { ..old self, couriers: @couriers, events: @events }
+  claim @couriers.size == old @couriers.size
+  claim every i, was in old @couriers {
+    @couriers[i].whereabouts == was.whereabouts
+      and @couriers[i].order
+        == order_in_force(was, @orders, was.whereabouts.spot(@setup.sky, @turn))
+  }
+
+  claim (old @events).is_prefix_of(@events)
+  claim every at in old @events.size..@events.size {
+    i = position(@events[at].courier)
+    i < @couriers.size
+      and is_stamped(@events[at], @couriers[i], @setup.sky, @turn)
+      and @events[at].fact is :heard(order)
+      and @couriers[i].order == order
+  }
+
+  for i in 0..@couriers.size {
+    invariant every at in old @events.size..@events.size {
+      j = position(@events[at].courier)
+      j < i
+        and j < @couriers.size
+        and is_stamped(@events[at], @couriers[j], @setup.sky, @turn)
+        and @events[at].fact is :heard(order)
+        and @couriers[j].order == order
+    }
+
+    if @couriers[i].listen(@orders, @setup.sky, @turn) is some(order) { @record(i, :heard(order)) }
+  }
+}
+
 fn World.serve(edit self, i: Size) {
   claim i < @couriers.size and @couriers == (old @couriers).with_item_at(i, @couriers[i])
   claim @turn == old @turn
@@ -149,9 +250,49 @@ fn World.serve(edit self, i: Size) {
     is_stamped(@events[at], old @couriers[i], @setup.sky, @turn)
   }
 
-  for act in @couriers[i].work(edit @mail, @setup, @turn) { @record(i, :did(act)) }
+  claim is_busy(@couriers[i], @setup.cards, @turn)
+  claim tells_of_every_move(@events[old @events.size..], old @mail, @mail, @turn)
+  claim every at in old @events.size..@events.size {
+    is_in_its_place(@events[at], @setup)
+      and is_ordered(
+        @events[at].fact,
+        old @couriers[i].whereabouts,
+        @couriers[i].order,
+        @setup,
+        @turn,
+      )
+  }
+
+  // Sightings and reports are true.
+  claim every at in old @events.size..@events.size {
+    match @events[at].fact {
+      :sighted(whereabouts) => whereabouts == @couriers[i].whereabouts
+      :reported(courier) => courier == @couriers[i]
+      :heard(_) | :did(_) => true
+    }
+  }
+
+  acts = @couriers[i].work(edit @mail, @setup, @turn)
+  spec worked = self
+  for done, act in acts {
+    invariant self == World { ..worked, events: @events }
+    invariant @events.size == old @events.size + done and (old @events).is_prefix_of(@events)
+    invariant every at in old @events.size..@events.size {
+      @events[at].fact == :did(acts[at - old @events.size])
+        and is_stamped(@events[at], @couriers[i], @setup.sky, @turn)
+    }
+
+    @record(i, :did(act))
+  }
+
   @record(i, :sighted(@couriers[i].whereabouts))
   @record(i, :reported(@couriers[i]))
+  prove every k, act in acts {
+    @events[old @events.size..][k].fact == :did(act)
+      and @events[old @events.size..][k].courier == @couriers[i].id
+  }
+
+  prove every act in acts { tells_of(@events[old @events.size..], @couriers[i].id, act) }
 }
 
 // The order in which couriers are served: whoever landed first goes first. Among those that landed
@@ -172,14 +313,14 @@ fn World.queue(self) -> List<Size> {
   queue
 }
 
-fn World.record(edit self, position: Size, take fact: Fact) {
+fn World.record(edit self, i: Size, take fact: Fact) {
   claim self == World { ..old self, events: @events }
   claim @events.size == old @events.size + 1 and (old @events).is_prefix_of(@events)
-  claim position < @couriers.size
+  claim i < @couriers.size
   claim @events[old @events.size].fact == old fact
-  claim is_stamped(@events[old @events.size], @couriers[position], @setup.sky, @turn)
+  claim is_stamped(@events[old @events.size], @couriers[i], @setup.sky, @turn)
 
-  courier = @couriers[position]
+  courier = @couriers[i]
   spot = courier.whereabouts.spot(@setup.sky, @turn)
   @events.push(Event { courier: courier.id, spot, fact })
 }
