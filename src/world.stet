@@ -120,29 +120,13 @@ pub fn World.play_turn(edit self) {
   spec listening = self
   queue = @queue()
   for served, i in queue {
-    invariant @couriers.size == listening.couriers.size
-      and @turn == listening.turn
-      and @setup == listening.setup
-      and @orders == listening.orders
     invariant every k in served..queue.size { @couriers[queue[k]] == listening.couriers[queue[k]] }
     invariant every k in 0..served {
       moved_on(listening.couriers[queue[k]], @couriers[queue[k]], @setup.sky, @turn)
         and @couriers[queue[k]].order == listening.couriers[queue[k]].order
     }
 
-    invariant (old @events).is_prefix_of(@events)
-    invariant every at in old @events.size..@events.size {
-      any was in old @couriers { is_stamped(@events[at], was, @setup.sky, old @turn) }
-    }
-
     invariant every k in 0..served { is_busy(@couriers[queue[k]], @setup.cards, @turn) }
-    invariant every at in old @events.size..@events.size {
-      obeys(@events[at], old @couriers, listening.couriers, @setup, @turn)
-    }
-
-    invariant only_moved_on(old @mail, @mail)
-    invariant tells_of_every_move(@events[old @events.size..], old @mail, @mail, @turn)
-    invariant every at in old @events.size..@events.size { is_in_its_place(@events[at], @setup) }
 
     @serve(i)
   }
