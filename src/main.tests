@@ -348,6 +348,30 @@ test "a race pauses while nobody is connected, and is forgotten after an hour" w
   })
 }
 
+test "a race is kept for a player who's away, after the others have quit" with scenarios {
+  with_server(() => {
+    rejoins = start_race_with_keys()
+    close("cat")
+    wait(181s)
+    for name in ["ann", "bob"] { _ = send(name, "quit") }
+    expect send("cat", rejoins[2]).contains("Turn 2 of 24: cat's post office")
+  })
+}
+
+test "each room has its own clock" with scenarios {
+  with_server(() => {
+    start_race()
+    wait(60s)
+    for name in ["dan", "eve", "fay"] { _ = send(name, "join attic {name}") }
+    _ = send("dan", "start")
+
+    wait(120s)
+    expect receive("ann").contains("Turn 2 of 24") and receive("dan") == ""
+    wait(60s)
+    expect receive("dan").contains("Turn 2 of 24")
+  })
+}
+
 test "a room is free again once everyone has quit" with scenarios {
   with_server(() => {
     start_race()

@@ -229,9 +229,24 @@ pub fn Room.rejoin(edit self, key: Str, connection: ConnectionId, now: Monotonic
   @end_turn_if_all_done(now)
 }
 
+// A player can't unseat another, say that they're done, or end a turn that they're still playing.
+spec fn respects_the_others(before: Room, after: Room, connection: ConnectionId) -> Bool {
+  is_same_turn = after.race?.world.turn == before.race?.world.turn
+  after.seats.size == before.seats.size and every player, was in before.seats {
+    was.presence == :here(connection)
+      or if is_same_turn {
+        after.seats[player] == was
+      } else {
+        (was.is_done or was.presence is :away | :quit)
+          and after.seats[player] == Seat { ..was, is_done: false }
+      }
+  }
+}
+
 // `has_quit` is false if the connection just ended, and the player may be trying to get back.
 pub fn Room.leave(edit self, connection: ConnectionId, has_quit: Bool, now: MonotonicTime) {
   claim clock_starts_now(old self, self, now)
+  claim if old @race is not none { respects_the_others(old self, self, connection) }
 
   player = @seat_of(connection) else return
   if @race is none {
@@ -311,6 +326,15 @@ pub fn Room.cancel(edit self, connection: ConnectionId, letter: Letter) {
   claim only_own_orders_changed(old self, self, connection)
   claim if fails { self == old self }
 
+  // It takes back just this turn's order for that courier.
+  claim if succeeds {
+    @race is some(race)
+      and @seat_of(connection) is some(player)
+      and race.world.orders == orders_in(old self).filter(
+        order => order.courier != CourierId { player, letter } or order.sent.turn != race.world.turn
+      )
+  }
+
   courier = CourierId { player: @player_at(connection), letter }
   running = @running_race()
   if not running.orders.any(order => order.courier == courier and order.sent.turn == running.turn) {
@@ -322,6 +346,7 @@ pub fn Room.cancel(edit self, connection: ConnectionId, letter: Letter) {
 
 pub fn Room.mark_done(edit self, connection: ConnectionId, now: MonotonicTime) {
   claim clock_starts_now(old self, self, now)
+  claim respects_the_others(old self, self, connection)
 
   _ = @running_race()
   @seats[@player_at(connection)].is_done = true
