@@ -97,7 +97,10 @@ pub fn Mail.deliver(
       and was.card.birthday.planet == planet
       and turn >= was.card.birthday.turn)
   claim if result is none {
-    is_first = not (old self).has_had_a_card(was.card.birthday)
+    is_first = every item in old @items {
+      item.card.birthday != was.card.birthday or item.place is not :delivered(_)
+    }
+
     @items == (old @items).with_item_at(id, Item {
       ..was,
       place: :delivered(Delivery { courier, turn, is_first }),
@@ -140,7 +143,19 @@ pub fn points(birthday: Birthday, delivery: Delivery) -> Int {
   if birthday.planet is :neptune { 2 * base } else { base }
 }
 
+// What a card is worth to a player, as README.md has it.
+spec fn worth(item: Item, player: PlayerId) -> Int {
+  :delivered(delivery) = item.place else return 0
+  if delivery.courier.player != player { return 0 }
+  (on_the_day, late) = if delivery.is_first { (10, 5) } else { (3, 1) }
+  base = if delivery.turn > item.card.birthday.turn { late } else { on_the_day }
+  if item.card.birthday.planet is :neptune { 2 * base } else { base }
+}
+
 pub fn Mail.score(self, player: PlayerId) -> Int {
+  // Each delivered card counts once, for the player who delivered it.
+  claim result == @items.sum(item => worth(item, player))
+
   @items.sum(item => match item.place {
     :delivered(delivery) if delivery.courier.player == player =>
       points(item.card.birthday, delivery)

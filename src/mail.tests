@@ -40,6 +40,18 @@ test "the first card scores more, and so does one that's on the day" {
   expect (mail.score(0), mail.score(1)) == scores
 }
 
+test "two recipients with the same birthday each have a first card" {
+  ada = Birthday { recipient: "Ada", planet: :mars, turn: 7 }
+  twin = Birthday { ..ada, recipient: "Basil" }
+  var mail = Mail([ada, twin].map(birthday => Card { birthday, office: :earth }))
+  for id in 0..2 {
+    _ = mail.collect(id, ann, :earth)
+    _ = mail.deliver(id, ann, :mars, 7)
+  }
+
+  expect (mail.score(0), mail.score(1)) == (20, 0)
+}
+
 test "Neptune counts double" {
   var mail = sample()
   _ = mail.collect(2, ann, :earth)
