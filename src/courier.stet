@@ -2,7 +2,7 @@
 // it finds on the planet where it has landed.
 import ./mail { Mail, Setback, bag_size, cards_in, carrier, only_moved_on }
 import ./setup { Card, CardId, CourierId, Setup }
-import ./sky { Flight, Planet, Sky, Spot, could_reach, passes, reaches }
+import ./sky { Flight, Planet, Sky, Spot, could_reach, is_in_couriers_range, passes, reaches }
 
 pub type Step = fly(Planet) | get(CardId) | give(CardId)
 
@@ -64,11 +64,13 @@ pub spec fn on_turn(whereabouts: Whereabouts, turn: Int) -> Whereabouts {
   }
 }
 
+// A courier keeps to its course, or starts a flight from here that it's fast enough for.
 pub spec fn is_next(before: Whereabouts, after: Whereabouts, sky: Sky, turn: Int) -> Bool {
   after == before
     or (after is :flying(flight)
       and is_at(before, sky, flight.from)
       and flight.from.turn == turn
+      and is_in_couriers_range(flight)
       and flight.to == sky.spot(flight.planet, flight.to.turn))
 }
 

@@ -90,10 +90,18 @@ pub fn Sky.signal_arrival(self, from: Spot, planet: Planet) -> Int {
 // A straight line to where a planet is going to be.
 pub data Flight { from: Spot, to: Spot, planet: Planet } where from.turn < to.turn
 
+pub spec fn is_in_couriers_range(flight: Flight) -> Bool {
+  across = flight.to.point.x - flight.from.point.x
+  up = flight.to.point.y - flight.from.point.y
+  covered = courier_speed * (flight.to.turn - flight.from.turn)
+  across * across + up * up <= covered * covered
+}
+
 // The flight that meets the planet soonest.
 pub fn Sky.flight(self, from: Spot, planet: Planet) -> Flight {
   claim result.from == from and result.planet == planet
   claim result.to == @spot(planet, result.to.turn)
+  claim is_in_couriers_range(result)
 
   var turns = 1
   loop {

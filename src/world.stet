@@ -61,8 +61,7 @@ pub fn World.new(take setup: Setup) -> World {
 }
 
 pub fn World.is_over(self) -> Bool {
-  // Everyone is told at once that a race is over, so that may depend on nothing that happened in
-  // it.
+  // Everyone learns of the end at once, so it can't depend on anything that has happened.
   claim result == (@turn > 24)
 
   @turn > last_turn
