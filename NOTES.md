@@ -38,6 +38,7 @@ These readings are the ones that the owner may want to change:
 - A `rejoin` closes the seat's old connection. A wrong key closes the new one.
 - A race pauses while nobody is connected. It's forgotten after an hour of that, or sooner if a full
   server needs the space. Its room's name is free then, or once everyone has quit.
+- The `rejoin` that ends a pause restarts the turn's clock. No other does.
 - A name is 1 to 12 letters or digits, and case is ignored. A line over 256 bytes closes the
   connection, as do ten minutes of silence before joining. The server holds 1,000 connections and
   1,000 rooms.

@@ -44,27 +44,52 @@ times. If you're cut off, connect again and type the `rejoin` line that you were
 
 ## What's proved, and what's tested
 
-Proved, for every call that returns:
+The proofs are about one call on a room or a race, and cover every such call that returns. They don't
+say that nothing panics.
 
-- **News.** A player's picture of the race has only events whose signal has reached their home. It
-  has every such event that's public or their own, and none of a rival's orders or private reports.
-  A room gives a connection only its own player's picture until the last turn has been played.
-- **Orders.** An order starts from its player's home on the turn it's given. On each turn, the order
-  that a courier holds is the newest of its own that has reached it. `send` and `cancel` never change
-  the orders for a rival's courier.
+Proved:
+
+- **Events.** Each is stamped with the turn that's being played and the place where its courier is,
+  and none is changed later. A courier never jumps: it stays on its planet, or flies a straight line
+  that it's fast enough for, from where it is to where a planet will be.
+- **News.** A player's picture has exactly the events whose signal has reached their home, less a
+  rival's orders and private reports. A room gives a connection only its own player's picture until
+  turn 24 has been played, and nothing ends a race sooner. Whether a room refuses a seated player's
+  command in a race, and why, depends only on the deal, the turn and that player's own orders.
+- **Orders.** A room accepts any order that names real cards from a seated player in a race. It
+  starts from their home on that turn, just as it was given. Only their own `send` or `cancel` can
+  change it, and nothing can once the turn is over. On each turn, the order that a courier holds is
+  the newest of its own that has reached it.
+- **Couriers.** A courier does only what the order that it holds calls for. It takes the steps in
+  order, skips one only if it's done already or can't be done, and always gets on with the next. It
+  collects a card, or finds it gone, only on the planet of its post office, and delivers it only on
+  the recipient's.
 - **Cards.** Each card has exactly one place, by its type. No turn adds or loses a card, moves one
-  between couriers or undoes a delivery. No courier carries more than two, no card is delivered
-  before the birthday, and at most one of a recipient's cards counts as the first.
+  between couriers or undoes a delivery, and each move has its event. No courier carries more than
+  two, and no card is delivered before the birthday. Only the first of a recipient's cards to be
+  delivered counts as the first, and each scores once, for the player who delivered it.
+- **Seats.** A room seats a connection only if it joins before the race, or gives the seat's whole
+  key. In a race, leaving or typing `done` can't unseat another player, mark them as done or end a
+  turn that's waiting for them.
+- **The clock.** A turn gets one turn's time from when it starts, or resumes after a pause. While
+  anyone is connected, nothing moves that deadline, and a room that's told that it has passed plays
+  the turn.
 
 Only tested:
 
-- That each event has the right place and time, and that nothing leaks second hand. Generated races
+- That nothing leaks second hand, through what one courier's deeds let another do. Generated races
   are played twice, with and without one order, and nothing may differ where its signal hasn't got to.
-- That a courier follows the order that it holds, and is really on the planet where it collects or
-  delivers a card.
-- Orbits, flights, dealing, scores, forecasts, and all of the text, including the replay.
-- Rooms, keys, the turn clock, lost connections and players who act at the same time.
-  test/run.stet plays the largest races on real sockets.
+- That the text a player is sent gives away no more than the room did. The server is run twice, with
+  and without one of a few commands by a rival, and no reply may differ before the news arrives. How
+  long a reply takes isn't checked, and a turn that ends early does show that nobody is still playing it.
+- The server around the rooms: that it passes on each command with the right connection, makes
+  long, fresh keys, tells every room the time, notices lost connections, forgets the right rooms, and
+  copes with players who act at the same time or stop reading. test/run.stet uses real sockets.
+- Where the planets are, which the proofs take as given. Also that a flight is the quickest, who is
+  served first, dealing, forecasts, what a board makes of a picture, and the replay.
+
+Checked at run time: that names are plain, and that a picture never has a card's move without the
+moves that led to it.
 
 ## The code
 
@@ -75,4 +100,5 @@ Only tested:
 | picture | What one player can know of that |
 | screen, forecast, chart, replay, words | What players are shown |
 | room, hub | Seats and turn clocks, and the table of rooms |
+| privacy | The proof that a refusal gives nothing away |
 | command, talk, main | The protocol and the server |

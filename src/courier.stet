@@ -199,15 +199,14 @@ pub spec fn is_busy(courier: Courier, cards: [Card], turn: Int) -> Bool {
 // Follows the order that the courier has, as far as it can this turn.
 pub fn Courier.work(edit self, edit mail: Mail, setup: Setup, turn: Int) -> List<Act> {
   claim @id == old @id and @order == old @order
-  claim only_moved_on(old mail, mail)
-
-  claim cards_in(mail) == cards_in(old mail)
+  claim only_moved_on(old mail, mail) and cards_in(mail) == cards_in(old mail)
   claim accounts_for(result, @id, old mail, mail, turn)
+
   spec here = on_turn(old @whereabouts, turn)
   spec steps = to_do(old self)
   spec cards = cards_in(old mail)
 
-  // It lands when its flight ends, and only sets off from where it is, for its next step.
+  // It lands when its flight ends, and only sets off from where it is, and for one of its steps.
   claim is_next(here, @whereabouts, setup.sky, turn)
   claim if to_do(self).is_empty() { @whereabouts == here }
   claim every act in result { is_called_for(act, steps, here, cards) }
