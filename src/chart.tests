@@ -12,6 +12,16 @@ test "the map shows a courier where it was last seen, and the replay where it wa
   expect really?.find_bytes("ann/a") == 48
 }
 
+test "the replay's map has a courier on the turn that it turns around" {
+  var race = World(small_setup())
+  play_until(edit race, 9)
+  race.send(ann_a, [:fly(:neptune)])
+  race.play_turn()
+  race.send(ann_a, [:fly(:earth)])  // It hears this on turn 12, in flight.
+  play_until(edit race, 14)
+  expect as_it_was(race, each(11, 12, 13)).contains("ann/a")
+}
+
 test "no label hides another, even with every courier in one place" (sky: Sky, point: Point) {
   setup = Setup { ..Setup.random(["p1", "p2", "p3", "p4", "p5", "twelveletter"], 1), sky }
   ids = World(setup).couriers.map(each => each.id)
