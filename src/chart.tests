@@ -1,4 +1,4 @@
-import ./samples { ann_a, play_until, small_setup }
+import ./samples { Move, ann_a, play_until, send_moves, small_race, small_setup }
 
 test "the map shows a courier where it was last seen, and the replay where it was" {
   var race = World(small_setup())
@@ -20,6 +20,33 @@ test "the replay's map has a courier on the turn that it turns around" {
   race.send(ann_a, [:fly(:earth)])  // It hears this on turn 12, in flight.
   play_until(edit race, 14)
   expect as_it_was(race, each(11, 12, 13)).contains("ann/a")
+}
+
+test "the replay's map has every courier that was between planets, and no other" (
+  sky: Sky,
+  moves: List<Move>,
+) {
+  var race = small_race(sky), maps = List<Text>()
+  while not race.is_over() {
+    send_moves(edit race, moves)
+    (turn, couriers) = (race.turn, race.couriers)
+    race.play_turn()
+    drawn = as_it_was(race, turn)
+    for courier in couriers {
+      name = courier_name(race.setup, courier.id)
+      column = drawn.lines().filter_map(line => line.find_bytes(name)).first()
+      if courier.whereabouts.arrival() > turn {
+        expect column == (courier.whereabouts.spot(sky, turn).point.x + 305) / 10
+      } else {
+        expect column is none
+      }
+    }
+
+    maps.push(drawn)
+  }
+
+  // What happened later makes no difference.
+  for i, drawn in maps { expect as_it_was(race, i + 1) == drawn }
 }
 
 test "no label hides another, even with every courier in one place" (sky: Sky, point: Point) {
