@@ -27,9 +27,10 @@ pub fn as_seen(seen: Picture) -> Text {
 
 // The sky as it really was on a turn that has been played.
 pub fn as_it_was(race: World, turn: Int) -> Text {
+  // A courier is between planets if it was flying when the turn before ended, and isn't due yet.
   in_flight = race.events.filter_map(event => match event.fact {
-    :sighted(:flying(flight)) if event.spot.turn == turn and flight.from.turn < turn =>
-      (event.courier, event.spot.point)
+    :sighted(:flying(flight)) if event.spot.turn == turn - 1 and turn < flight.to.turn =>
+      (event.courier, flight.spot(turn).point)
     else => none
   })
 
