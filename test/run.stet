@@ -2,14 +2,17 @@
 import exec
 import net
 import settings
+import tasks
 
 const rooms = 10
+const races_to_fill_memory = 40
 
 // Reads until `ending` has arrived, and returns all that was read.
 fn read_until(client: net.Conn, ending: Str) -> Text {
   var text = ""
   while not text.contains(ending) {
-    text.add((client.next() else panic("the server hung up after: {text}")).utf8_lossy())
+    bytes = tasks.limit_waits(60s, () => client.next())
+    text.add((bytes else panic("the server hung up after: {text}")).utf8_lossy())
   }
 
   text
@@ -32,32 +35,45 @@ fn start_race(port: net.Port, room_name: Str, players: Int) -> List<net.Conn> {
 
 // In full rooms, every courier gets an order of the most steps on every turn. Most of the steps
 // fail at once, which makes the most events and the longest replay.
-fn play_largest_races(port: net.Port) {
-  var clients = List<net.Conn>()
-  for room_number in 0..rooms { clients.append(start_race(port, "room{room_number}", 6)) }
+fn play_largest_turn(clients: [net.Conn], turn: Int) {
+  for i, client in clients {
+    card = (i + 7 * turn) % 50 + 1
+    client.add("send a{" give 50".repeat(8)}\nsend b{" give 49".repeat(8)}\n".bytes)
+    client.add("send c{" give 48".repeat(6)} get {card} give {card}\n".bytes)
+    client.add("look\ncards\nmap\nroutes\ndone\n".bytes)
+  }
 
-  for turn in 1..=24 {
-    for i, client in clients {
-      card = (i + 7 * turn) % 50 + 1
-      client.add("send a{" give 50".repeat(8)}\nsend b{" give 49".repeat(8)}\n".bytes)
-      client.add("send c{" give 48".repeat(6)} get {card} give {card}\n".bytes)
-      client.add("look\ncards\nmap\nroutes\ndone\n".bytes)
-    }
-
-    for client in clients {
-      text =
-        read_until(client, if turn < 24 { "Turn {turn + 1} of 24" } else { "Thanks for playing" })
-      if turn == 24 and text.count("  order for ") != 24 * 18 { panic("the replay lacks orders") }
-    }
+  for client in clients {
+    text =
+      read_until(client, if turn < 24 { "Turn {turn + 1} of 24" } else { "Thanks for playing" })
+    if turn == 24 and text.count("  order for ") != 24 * 18 { panic("the replay lacks orders") }
   }
 }
 
-fn with_server<E>(port: net.Port, turn_seconds: Int, play: fn() fails E) {
+fn play_largest_races(port: net.Port) {
+  var clients = List<net.Conn>()
+  for room_number in 0..rooms { clients.append(start_race(port, "room{room_number}", 6)) }
+  for turn in 1..=24 { play_largest_turn(clients, turn) }
+}
+
+// Each group hangs up before the last turn, and leaves a race of about a megabyte behind.
+fn desert_largest_races(port: net.Port) {
+  for room_number in 0..races_to_fill_memory {
+    clients = start_race(port, "room{room_number}", 6)
+    for turn in 1..24 { play_largest_turn(clients, turn) }
+  }
+}
+
+fn with_server<E>(port: net.Port, turn_seconds: Int, env: List<exec.EnvVar>, play: fn() fails E) {
   program = Env.get("PROGRAM") else panic("PROGRAM isn't set")
   command =
     exec.any_program(program, ["--listen", "127.0.0.1:{port}", "--turn-seconds", "{turn_seconds}"])
-  :started(server) = exec.start(command, exec.Start { output: :pipe, error: :inherit })
-    else panic("the server didn't start")
+  :started(server) = exec.start(command, exec.Start {
+    output: :pipe,
+    error: :inherit,
+    settings: env,
+  }) else panic("the server didn't start")
+
   if Exec.stream(server, :output)?.next() is none { panic("the server didn't start") }
 
   play()
@@ -66,10 +82,13 @@ fn with_server<E>(port: net.Port, turn_seconds: Int, play: fn() fails E) {
 
 fn main() {
   port = settings.port("PORT") else panic("PORT isn't set")
-  with_server(port, 600, () => play_largest_races(port))
+  with_server(port, 600, [], () => play_largest_races(port))
+
+  small_machine = exec.EnvVar { name: "STET_MEMORY", value: "40M" }
+  with_server(port, 600, [small_machine], () => desert_largest_races(port))
 
   // The real clock brings the next board, though nobody types.
-  with_server(port, 2, () => {
+  with_server(port, 2, [], () => {
     clients = start_race(port, "quiet", 3)
     _ = read_until(clients[0], "===== Turn")
 
