@@ -7,10 +7,10 @@ import tasks
 const rooms = 10
 const races_to_fill_memory = 40
 
-// Reads until `ending` has arrived, and returns all that was read.
-fn read_until(client: net.Conn, ending: Str) -> Text {
+// Reads until either ending has arrived, and returns all that was read.
+fn read_until(client: net.Conn, ending: Str, other_ending: Str? = none) -> Text {
   var text = ""
-  while not text.contains(ending) {
+  while not text.contains(ending) and not text.contains(other_ending else ending) {
     bytes = tasks.limit_waits(60s, () => client.next())
     text.add((bytes else panic("the server hung up after: {text}")).utf8_lossy())
   }
@@ -18,18 +18,40 @@ fn read_until(client: net.Conn, ending: Str) -> Text {
   text
 }
 
-// Seats the players in a new room, and starts its race.
-fn start_race(port: net.Port, room_name: Str, players: Int) -> List<net.Conn> {
-  var clients = List<net.Conn>()
+// Seats the players in a new room, and starts its race. Also returns their `rejoin` commands.
+fn start_race_with_keys(
+  port: net.Port,
+  room_name: Str,
+  players: Int,
+) -> (List<net.Conn>, List<Text>) {
+  var clients = List<net.Conn>(), rejoins = List<Text>()
   for player in 0..players {
     client = net.connect("127.0.0.1", port)
     client.add("join {room_name} longestname{player}\n".bytes)
-    _ = read_until(client, "In room")
+    rejoins.push(read_until(client, "In room").lines()[3].words().list().last_items(3).join(" "))
     clients.push(client)
   }
 
   clients[0].add("start\n".bytes)
   for client in clients { _ = read_until(client, "Turn 1 of 24") }
+  (clients, rejoins)
+}
+
+fn start_race(port: net.Port, room_name: Str, players: Int) -> List<net.Conn> {
+  (clients, _) = start_race_with_keys(port, room_name, players)
+  clients
+}
+
+// Returns none if the server has forgotten the race.
+fn resume_race(port: net.Port, rejoins: [Text]) -> List<net.Conn>? {
+  var clients = List<net.Conn>()
+  for rejoin in rejoins {
+    client = net.connect("127.0.0.1", port)
+    client.add("{rejoin}\n".bytes)
+    if read_until(client, "Type: send", "no seat").contains("no seat") { return none }
+    clients.push(client)
+  }
+
   clients
 }
 
@@ -64,6 +86,28 @@ fn desert_largest_races(port: net.Port) {
   }
 }
 
+// Every race that the server keeps has to have the memory to reach its end, even if all of them
+// were small when they started, and all grow as large as they can.
+fn finish_every_kept_race(port: net.Port) {
+  var started = List<List<Text>>()
+  for room_number in 0..races_to_fill_memory {
+    (_, rejoins) = start_race_with_keys(port, "room{room_number}", 6)
+    started.push(rejoins)
+  }
+
+  var grown = List<List<Text>>()
+  for rejoins in started {
+    clients = resume_race(port, rejoins) else continue
+    for turn in 1..24 { play_largest_turn(clients, turn) }
+    grown.push(rejoins)
+  }
+
+  if grown.size < 10 { panic("the server kept only {grown.size} races") }
+  for rejoins in grown {
+    play_largest_turn(resume_race(port, rejoins) else panic("a race was lost"), 24)
+  }
+}
+
 fn with_server<E>(port: net.Port, turn_seconds: Int, env: List<exec.EnvVar>, play: fn() fails E) {
   program = Env.get("PROGRAM") else panic("PROGRAM isn't set")
   command =
@@ -85,6 +129,7 @@ fn main() {
   with_server(port, 600, [], () => play_largest_races(port))
 
   small_machine = exec.EnvVar { name: "STET_MEMORY", value: "40M" }
+  with_server(port, 600, [small_machine], () => finish_every_kept_race(port))
   with_server(port, 600, [small_machine], () => desert_largest_races(port))
 
   // The real clock brings the next board, though nobody types.
