@@ -40,5 +40,6 @@ These readings are the ones that the owner may want to change:
   server needs the space. Its room's name is free then, or once everyone has quit.
 - The `rejoin` that ends a pause restarts the turn's clock. No other does.
 - A name is 1 to 12 letters or digits, and case is ignored. A line over 256 bytes closes the
-  connection, as do ten minutes of silence before joining. The server holds 1,000 connections and
-  1,000 rooms.
+  connection, as do ten minutes of silence before joining.
+- The server holds 1,000 connections and 1,000 rooms. With under about 3 GB of memory it holds fewer,
+  about 80 of each for every 256 MB, so that each race has the memory to reach its end.

@@ -5,16 +5,17 @@ import ./courier { Step }
 import ./room { ConnectionId, House, Name, Progress, Refusal, Room, View }
 import ./setup { Letter }
 
-pub const max_rooms = 1000
 const any_room_changed = tasks.Notify.new()
 
 pub shared port Rooms = SharedState<Hub>
 
-pub type Hub { rooms: Table<Text, Room> = Table(), connections_seen: Int = 0 }
+pub type Hub { max_rooms: Int, rooms: Table<Text, Room> = Table(), connections_seen: Int = 0 }
 
 fn Hub.visit_tables(edit self, edit visitor: Visitor) { @rooms.visit(edit visitor) }
 
-pub fn new() -> SharedState<Hub> { shared_state.new(Hub {}, Hub.visit_tables) }
+pub fn new(max_rooms: Int) -> SharedState<Hub> {
+  shared_state.new(Hub { max_rooms }, Hub.visit_tables)
+}
 
 // A connection's hold on a seat. However the connection ends, dropping this tells the room.
 pub unique type Ticket { pub readonly room_name: Text, connection: ConnectionId }
@@ -29,7 +30,7 @@ fn Hub.new_connection_id(edit self) -> ConnectionId {
 
 // Finds a room, or opens it. A full server makes space by forgetting a race that nobody is at.
 fn Hub.open(edit self, room_name: Name) -> edit Room fails Refusal {
-  if @rooms.size() >= max_rooms and not @rooms.has(room_name) {
+  if @rooms.size() >= @max_rooms and not @rooms.has(room_name) {
     deserted = @rooms.keys_where((_, it) => it.is_deserted())
     @rooms.remove(deserted.first() else fail Refusal.server_full)
   }

@@ -1,5 +1,6 @@
 test "a full server forgets a deserted room, but never one with a player in it" {
-  var hub = Hub {}
+  max_rooms = 1000
+  var hub = Hub { max_rooms }
   for i in 0..max_rooms { hub.open("r{i}").join("ann", "key", ConnectionId(i)) }
   expect hub.open("extra") fails Refusal.server_full
 

@@ -19,7 +19,7 @@ data Options is cli.Cli {
 fn main() {
   Options { listen: address, turn_seconds, seed } = cli.read<Options>("birthday-post")
   house = House { turn_time: Duration.from_seconds(turn_seconds), seed }
-  with Rooms = hub.new() {
+  with Rooms = hub.new(max_rooms: talk.options.effective_max_connections()) {
     has_listened = listener.serve(
       address.host,
       address.port,

@@ -14,9 +14,15 @@ import ./words
 
 const max_line_size = 256
 
+// About how many bytes these take.
+const longest_replay = 300 << 10
+const largest_race = 1280 << 10
+
+// The server has one room for each connection that it can hold, so that everyone who connects can
+// open one. Counting a race here makes the listener lower both to what the memory allows.
 pub const options: listener.Options = listener.Options {
-  max_connections: hub.max_rooms,    // so that there's a room for everyone who can connect
-  memory_per_connection: 300 << 10,  // about the size of the longest replay
+  max_connections: 1000,
+  memory_per_connection: longest_replay + largest_race,
   idle_timeout: 10m,
   shutdown_timeout: 4s,
   limits: tasks.Limits { cpu: :per_slice(10s), memory: 16 << 20 },
