@@ -205,6 +205,17 @@ test "an order names a real card, and can be canceled until the turn ends" with 
   })
 }
 
+test "each courier keeps its own order" with scenarios {
+  with_server(() => {
+    start_race()
+    _ = send("cat", "send a get 2\nsend b get 14\nsend c get 20\nsend a get 26")
+    board = end_turn()[2]
+    expect ["26 with cat/a", "14 with cat/b", "20 with cat/c", "card 2 on Mars"].all(
+      place => board.contains(place)
+    )
+  })
+}
+
 test "a turn ends on time without a quiet player, and their orders are still sent" with scenarios {
   with_server(() => {
     start_race()
@@ -262,6 +273,21 @@ test "nothing that one player does puts off the end of a turn" with scenarios {
     expect receive("ann") == ""
     wait(10s)
     expect receive("ann").contains("Turn 2 of 24")
+  })
+}
+
+test "nothing that one player does changes which of the others are done" with scenarios {
+  with_server(() => {
+    rejoins = start_race_with_keys()
+    _ = send("bob", "done")
+    _ = send("cat", "done")
+    _ = match each("rejoin", "type") {
+      "rejoin" => send("laptop", rejoins[2])
+      else => send("cat", "send a get 2\ncancel a\nsend b stop\nstart")
+    }
+
+    expect receive("ann") == ""
+    expect send("ann", "done").contains("Turn 2 of 24")
   })
 }
 

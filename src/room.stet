@@ -54,6 +54,10 @@ pub type Room { seats: List<Seat> = [], race: Race? = none }
   claim every pub method {
     if old @race is not none { same_players(old self, self) }
   }
+  // No other command ends a turn, or changes who is connected or done.
+  claim every pub method except [join, rejoin, leave, mark_done, watch_clock] {
+    @seats == old @seats and if old @race is not none { is_same_turn(old self, self) }
+  }
   // Orders change only by `send` and `cancel`, so the couriers of a player who leaves carry on.
   claim every pub method except [send, cancel] { orders_in(self) == orders_in(old self) }
   // Not even those can touch an order that left on an earlier turn.
@@ -90,6 +94,10 @@ spec fn same_players(before: Room, after: Room) -> Bool {
   after.seats.size == before.seats.size and every player, seat in after.seats {
     seat.name == before.seats[player].name and seat.key == before.seats[player].key
   }
+}
+
+spec fn is_same_turn(before: Room, after: Room) -> Bool {
+  after.race?.world.turn == before.race?.world.turn
 }
 
 spec fn orders_in(it: Room) -> [Order] {
@@ -218,7 +226,7 @@ pub fn Room.rejoin(edit self, key: Str, connection: ConnectionId, now: Monotonic
   }
 
   claim every player, was in old @seats {
-    if was.key != key { @seats[player].presence == was.presence }
+    if was.key != key { is_left_alone(old self, self, player) }
   }
 
   player =
@@ -231,15 +239,18 @@ pub fn Room.rejoin(edit self, key: Str, connection: ConnectionId, now: Monotonic
 
 // A player can't unseat another, say that they're done, or end a turn that they're still playing.
 spec fn respects_the_others(before: Room, after: Room, connection: ConnectionId) -> Bool {
-  is_same_turn = after.race?.world.turn == before.race?.world.turn
   after.seats.size == before.seats.size and every player, was in before.seats {
-    was.presence == :here(connection)
-      or if is_same_turn {
-        after.seats[player] == was
-      } else {
-        (was.is_done or was.presence is :away | :quit)
-          and after.seats[player] == Seat { ..was, is_done: false }
-      }
+    was.presence == :here(connection) or is_left_alone(before, after, player)
+  }
+}
+
+spec fn is_left_alone(before: Room, after: Room, player: PlayerId) -> Bool {
+  was = before.seats.get(player) else return false
+  if is_same_turn(before, after) {
+    after.seats.get(player) == was
+  } else {
+    (was.is_done or was.presence is :away | :quit)
+      and after.seats.get(player) == Seat { ..was, is_done: false }
   }
 }
 
@@ -298,7 +309,8 @@ pub fn Room.send(edit self, connection: ConnectionId, letter: Letter, steps: [St
   claim only_own_orders_changed(old self, self, connection)
   claim if fails { self == old self }
 
-  // Any order that names real cards is sent as it was given, whatever has become of them.
+  // Any order that names real cards is sent as it was given, whatever has become of them. It
+  // replaces only this turn's order for that courier.
   claim succeeds
     == (old @race is some(was)
       and was.world.turn <= last_turn
@@ -314,6 +326,10 @@ pub fn Room.send(edit self, connection: ConnectionId, letter: Letter, steps: [St
       and order.courier.letter == letter
       and order.steps == steps
       and order.sent == race.world.setup.home_spot(order.courier.player, race.world.turn)
+      and race.world.orders
+        == orders_in(old self)
+            .filter(other => other.courier != order.courier or other.sent.turn != race.world.turn)
+          + [order]
   }
 
   cards = @running_race().setup.cards.size
