@@ -384,6 +384,29 @@ test "a race is kept for a player who's away, after the others have quit" with s
   })
 }
 
+test "a race is kept for a player who's away, however many turns they miss" with scenarios {
+  with_server(() => {
+    rejoins = start_race_with_keys()
+    close("cat")
+    for _ in 0..3 { wait(181s) }
+    for name in ["ann", "bob"] { _ = send(name, "quit") }
+    expect send("cat", rejoins[2]).contains("Turn 4 of 24: cat's post office")
+  })
+}
+
+test "a rejoin ends a paused turn that nobody is still playing" with scenarios {
+  with_server(() => {
+    rejoins = start_race_with_keys()
+    for name in ["ann", "bob"] {
+      _ = send(name, "done")
+      close(name)
+    }
+
+    _ = send("cat", "quit")
+    expect send("ann", rejoins[0]).contains("Turn 2 of 24")
+  })
+}
+
 test "each room has its own clock" with scenarios {
   with_server(() => {
     start_race()

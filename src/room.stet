@@ -131,6 +131,14 @@ spec fn clock_starts_now(before: Room, after: Room, now: MonotonicTime) -> Bool 
   }
 }
 
+// The players who are here would sit out the clock for nothing.
+spec fn waits_for_nobody(it: Room) -> Bool {
+  it.race is some(race)
+    and race.world.turn <= last_turn
+    and is_attended(it)
+    and every seat in it.seats { seat.is_done or seat.presence is :away | :quit }
+}
+
 // How far a room has got. Players are told whenever this changes.
 pub type Progress = gathering(names: List<Text>) | turn(Int) | unseated
 
@@ -216,6 +224,7 @@ pub fn Room.join(edit self, name: Name, key: Str, connection: ConnectionId) {
 // Takes the seat over from any other connection, which may be a dead one that hasn't timed out.
 pub fn Room.rejoin(edit self, key: Str, connection: ConnectionId, now: MonotonicTime) {
   claim clock_starts_now(old self, self, now)
+  claim if succeeds { not waits_for_nobody(self) }
 
   // It takes the whole key, and that opens no other seat.
   claim succeeds == any seat in old @seats { seat.key == key }
@@ -258,6 +267,14 @@ spec fn is_left_alone(before: Room, after: Room, player: PlayerId) -> Bool {
 pub fn Room.leave(edit self, connection: ConnectionId, has_quit: Bool, now: MonotonicTime) {
   claim clock_starts_now(old self, self, now)
   claim if old @race is not none { respects_the_others(old self, self, connection) }
+
+  // A player who quits isn't waited for, and one who's cut off in a race is still expected back.
+  claim if old @race is some(was) and (old self).seat_of(connection) is some(player) {
+    not waits_for_nobody(self)
+      and @seats[player].presence
+        == if has_quit or was.world.turn > last_turn { :quit } else { :dropped }
+      and if not is_attended(self) { @race?.deadline == now + 1h }
+  }
 
   player = @seat_of(connection) else return
   if @race is none {
@@ -364,6 +381,15 @@ pub fn Room.mark_done(edit self, connection: ConnectionId, now: MonotonicTime) {
   claim clock_starts_now(old self, self, now)
   claim respects_the_others(old self, self, connection)
 
+  // Any player in a race can end their turn, and the last to do so ends it for everyone.
+  claim succeeds
+    == (old @race is some(was) and was.world.turn <= last_turn and is_seated(old self, connection))
+  claim if succeeds {
+    not waits_for_nobody(self)
+      and @seat_of(connection) is some(player)
+      and @seats[player].is_done == is_same_turn(old self, self)
+  }
+
   _ = @running_race()
   @seats[@player_at(connection)].is_done = true
   @end_turn_if_all_done(now)
@@ -378,8 +404,12 @@ spec fn has_run_out(it: Room, now: MonotonicTime) -> Bool {
     and now >= race.deadline
 }
 
+spec fn is_given_up(it: Room, now: MonotonicTime) -> Bool {
+  it.race is some(race) and not is_attended(it) and now >= race.deadline
+}
+
 pub fn Room.is_due(self, now: MonotonicTime) -> Bool {
-  claim if has_run_out(self, now) { result }
+  claim result == (has_run_out(self, now) or is_given_up(self, now))
 
   @race is some(race) and now >= race.deadline and (@is_racing() or @is_deserted())
 }
@@ -391,6 +421,18 @@ pub fn Room.watch_clock(edit self, now: MonotonicTime) {
   claim if old @race is some(was) {
     @race is some(race)
       and race.world.turn == was.world.turn + if has_run_out(old self, now) { 1 } else { 0 }
+  }
+
+  // The clock unseats nobody, and only gives a race up once its pause has run out.
+  claim every player, was in old @seats {
+    @seats[player].presence
+      == if is_given_up(old self, now) {
+        :quit
+      } else if has_run_out(old self, now) and was.presence is :dropped {
+        :away
+      } else {
+        was.presence
+      }
   }
 
   if not @is_due(now) { return }
