@@ -13,10 +13,8 @@ pub type Place = at_office | aboard(CourierId) | delivered(Delivery)
 pub data Item { card: Card, place: Place }
 
 pub type Mail { pub readonly items: List<Item> }
-  // No courier carries more than a bagful.
-  claim every courier: CourierId {
-    @items.count(item => item.place == :aboard(courier)) <= bag_size
-  }
+  // No courier carries more than two cards.
+  claim every courier: CourierId { @items.count(item => item.place == :aboard(courier)) <= 2 }
   // No card arrives before the birthday.
   claim every item in @items {
     if item.place is :delivered(delivery) { delivery.turn >= item.card.birthday.turn }
