@@ -135,7 +135,7 @@ fn run(ticket: Ticket, typed: Command, house: House) -> Text fails Refusal {
     }
     :send(letter, steps) => {
       ticket.send(letter, steps)
-      :racing(seen, _) = ticket.view() else fail Refusal.over
+      :racing(seen, _) = ticket.view() else panic("nothing waits after the order is accepted")
       var lines: List<Text> = ["Order for {letter.name}: {words.steps(steps)}"]
       lines += screen.outlook(seen, letter)
       lines.join("\n")
