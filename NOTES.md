@@ -10,6 +10,19 @@ These readings are the ones that the owner may want to change:
 - **May the replay show events whose news is still on its way?** Yes. It comes after the last turn,
   when nobody can act on it. It's the one exception to rules 1 and 4.
 - **Should a race survive a restart of the server?** The brief doesn't ask for it, so it doesn't.
+- **Does rule 1 have to hold against a player who cheats?** Only the text of the replies keeps it.
+  Timing thousands of commands shows roughly how much has happened out of sight, though not what.
+  Hiding that would take replies that are sent at fixed times. One person can also take two seats.
+- **May a turn end early?** Yes, once everyone is done, which tells them all so at once. The
+  alternative is for every turn to run its full time.
+- **Which turn is a late command for?** The one that's running when it arrives. So a `done` that just
+  misses the deadline ends the player's next turn, and can't be taken back. It could name its turn.
+- **Should a courier skip `get` for a card that it has itself delivered?** It doesn't. It flies back
+  to the post office to find the card gone, as its forecast warns.
+- **Will strangers be able to reach the server?** It's built for friends. A seated connection keeps
+  its place however long it's silent, and anyone can open rooms until a paused race is forgotten.
+  A full server forgets any race that nobody is at, and not the one that has waited longest. The
+  alternatives are a password, or to turn new rooms away and to close idle ones.
 
 ## Rules that must always hold
 
@@ -35,6 +48,7 @@ These readings are the ones that the owner may want to change:
 - Anyone who knows a room's name can join it until its race starts. Leaving before then frees the seat.
 - A player who's cut off is waited for until a turn's time runs out, and then not again until they
   rejoin. One who quits isn't waited for. Their couriers carry on, and their score counts.
+- Once the race is over, hanging up or being cut off counts as quitting.
 - A `rejoin` closes the seat's old connection. A wrong key closes the new one.
 - A race pauses while nobody is connected. It's forgotten after an hour of that, or sooner if a full
   server needs the space. Its room's name is free then, or once everyone has quit.

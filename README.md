@@ -69,27 +69,32 @@ Proved:
   two, and no card is delivered before the birthday. Only the first of a recipient's cards to be
   delivered counts as the first, and each scores once, for the player who delivered it.
 - **Seats.** A room seats a connection only if it joins before the race, or gives the seat's whole
-  key. In a race, leaving or typing `done` can't unseat another player, mark them as done or end a
-  turn that's waiting for them.
+  key. In a race, no command can unseat another player without their key, change whether they're done
+  or end a turn that's waiting for them. When a `done`, a departure or a rejoin leaves nobody to wait
+  for, the turn ends at once, if anyone is connected.
 - **The clock.** A turn gets one turn's time from when it starts, or resumes after a pause. While
   anyone is connected, nothing moves that deadline, and a room that's told that it has passed plays
-  the turn.
+  the turn. The clock never unseats a player, unless nobody is connected and the pause has run out.
 
 Only tested:
 
 - That nothing leaks second hand, through what one courier's deeds let another do. Generated races
   are played twice, with and without one order, and nothing may differ where its signal hasn't got to.
 - That the text a player is sent gives away no more than the room did. The server is run twice, with
-  and without one of a few commands by a rival, and no reply may differ before the news arrives. How
-  long a reply takes isn't checked, and a turn that ends early does show that nobody is still playing it.
+  and without one of a few commands by a rival, and no reply may differ before the news arrives.
+- That no event is made up, and that every courier is sighted on every turn.
 - The server around the rooms: that it passes on each command with the right connection, makes
   long, fresh keys, tells every room the time, notices lost connections, forgets the right rooms, and
-  copes with players who act at the same time or stop reading. test/run.stet uses real sockets.
+  copes with players who act at the same time or stop reading. test/run.stet uses real sockets, and
+  checks that a small server has the memory to finish every race that it keeps.
 - Where the planets are, which the proofs take as given. Also that a flight is the quickest, who is
-  served first, dealing, forecasts, what a board makes of a picture, and the replay.
+  served first, dealing, forecasts, what a board makes of a picture, the maps and the replay.
 
 Checked at run time: that names are plain, and that a picture never has a card's move without the
 moves that led to it.
+
+Not hidden: a turn that ends early shows that nobody is still playing it. And a reply takes slightly
+longer the more has happened in the race, even if that news hasn't arrived.
 
 ## The code
 
