@@ -106,3 +106,16 @@ test "a card changes hands only where it and its courier both are" (sky: Sky, mo
     }
   }
 }
+
+test "every courier is sighted once on every turn" (sky: Sky, moves: List<Move>) {
+  var race = small_race(sky)
+  while not race.is_over() {
+    send_moves(edit race, moves)
+    earlier = race.events.size
+    race.play_turn()
+    sighted = race.events[earlier..].filter(event => event.fact is :sighted(_))
+    for courier in race.couriers {
+      expect sighted.count(event => event.courier == courier.id) == 1
+    }
+  }
+}
