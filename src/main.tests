@@ -216,6 +216,108 @@ test "each courier keeps its own order" with scenarios {
   })
 }
 
+// `forecast` is the reply to the last order, and `replay` is Ann's.
+data Played { forecast: Text, replay: Text }
+
+// Plays a whole race, in which these players type these orders on these turns.
+fn play_race(orders: [(Int, Text, Text)]) -> Played {
+  var forecast = "", replay = ""
+  with_server(() => {
+    start_race()
+    for turn in 1..=24 {
+      for (when, name, line) in orders {
+        if when == turn { forecast = send(name, line) }
+      }
+
+      replay = end_turn()[0]
+    }
+  })
+
+  Played { forecast: without_columns(forecast), replay: without_columns(replay) }
+}
+
+fn without_columns(text: Str) -> Text {
+  text.lines().map(line => line.words().list().join(" ")).join("\n")
+}
+
+// What the replay says that a courier did, with the turn of each.
+fn Played.deeds_of(self, courier: Str) -> List<Text> {
+  var turn = "", deeds = List<Text>()
+  for line in @replay.lines() {
+    if line.strip_prefix("Turn ") is some(number) { turn = number }
+    if line.cut_text(" {courier} ").1 is some(deed) { deeds.push("{turn} {deed}") }
+  }
+
+  deeds
+}
+
+test "a courier doesn't fly back for a card that it has delivered" with scenarios {
+  played =
+    play_race([(1, "cat", "send a get 2 give 2"), (5, "cat", "send a get 2 give 2 get 7 give 7")])
+  expect played.forecast.lines()[2..] == [
+    "turn 4 lands on Neptune",
+    "turn 7 delivers card 2 (on the day)",
+    "turn 8 hears your order, can't get 2 (the card has gone), can't give 2 (the card isn't aboard), collects card 7",
+    "turn 11 lands on Saturn, delivers card 7 (on the day)",
+  ]
+  expect played.replay.contains("\ncat of Mars 30\n")
+}
+
+test "a courier doesn't turn around for a card that it has found gone" with scenarios {
+  played = play_race([
+    (1, "cat", "send a get 2 give 2"),
+    (1, "bob", "send a get 2 get 6 give 6"),
+    (4, "bob", "send a get 2 get 6 give 6 get 12 give 12"),
+  ])
+  expect played.forecast.lines()[2..] == [
+    "turn 3 lands on Mars, can't get 2 (the card has gone)",
+    "turn 6 hears your order, can't get 2 (the card has gone)",
+    "turn 9 lands on Jupiter, collects card 6",
+    "turn 16 lands on Uranus, delivers card 6 (7 turns late), collects card 12",
+    "turn 20 lands on Mars, delivers card 12 (6 turns late)",
+  ]
+  expect played.replay.contains("""
+    Turn 6
+    secret bob/a heard the order of turn 4
+    secret bob/a couldn't get 2: the card has gone
+    Turn 7
+    """)
+  expect played.deeds_of("bob/a").filter(deed => deed.contains("landed"))
+    == ["3 landed on Mars", "9 landed on Jupiter", "16 landed on Uranus", "20 landed on Mars"]
+  expect played.deeds_of("bob/a").last()?.starts_with("20 delivered card 12 ") == true
+}
+
+test "a courier doesn't know what its owner's other couriers have delivered" with scenarios {
+  played = play_race([
+    (1, "cat", "send a get 2 give 2"),
+    (1, "cat", "send b fly neptune"),
+    (5, "cat", "send b get 2"),
+  ])
+  expect played.deeds_of("cat/b").last_items(4) == [
+    "8 heard the order of turn 5",
+    "8 set off for Mars, due on turn 16",
+    "16 landed on Mars",
+    "16 couldn't get 2: the card has gone",
+  ]
+}
+
+test "a courier goes back for a card that it had no space for" with scenarios {
+  played = play_race([(1, "cat", "send a get 2 get 14 get 20 give 2 get 20 give 20")])
+  expect played.deeds_of("cat/a")[3..] == [
+    "1 couldn't get 20: its bag is full",
+    "1 set off for Neptune, due on turn 4",
+    "4 landed on Neptune",
+    "7 delivered card 2 for Wren: first, on the day, +20",
+    "7 set off for Mars, due on turn 15",
+    "15 landed on Mars",
+    "15 collected card 20 for Greta on Mars",
+    "15 set off for Jupiter, due on turn 20",
+    "20 landed on Jupiter",
+    "20 delivered card 20 for Greta: first, 1 turn late, +5",
+  ]
+  expect played.replay.contains("\ncat of Mars 25\n")
+}
+
 test "a turn ends on time without a quiet player, and their orders are still sent" with scenarios {
   with_server(() => {
     start_race()
