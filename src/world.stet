@@ -1,10 +1,10 @@
 // What's really happening in a race. Players are only shown a Picture of it, until it's over.
 import ./courier {
   Act, Courier, Order, Step, Whereabouts, is_at, is_busy, is_called_for, is_next, is_on_course,
-  on_turn, order_in_force,
+  on_turn, order_in_force, to_do,
 }
 import ./mail { Item, Mail, cards_in, carrier, only_moved_on }
-import ./setup { CourierId, Letter, Setup, last_turn }
+import ./setup { CardId, CourierId, Letter, Setup, last_turn }
 import ./sky { Sky, Spot }
 
 pub type Fact =
@@ -110,6 +110,11 @@ pub fn World.play_turn(edit self) {
     obeys(@events[at], old @couriers, @couriers, @setup, old @turn)
   }
 
+  // No courier makes for a card that it has itself delivered or found gone.
+  claim every courier in @couriers {
+    if to_do(courier).first() is some(:get(id)) { not has_learned(@events, courier.id, id) }
+  }
+
   // A card changes hands only with an event, on the planet of its post office or its recipient.
   claim tells_of_every_move(@events[old @events.size..], old @mail, @mail, old @turn)
   claim every at in old @events.size..@events.size { is_in_its_place(@events[at], @setup) }
@@ -176,6 +181,12 @@ spec fn is_in_its_place(event: Event, setup: Setup) -> Bool {
 
 spec fn tells_of(events: [Event], courier: CourierId?, act: Act) -> Bool {
   any event in events { courier == event.courier and event.fact == :did(act) }
+}
+
+// The only two ways for a courier to learn that a card has gone.
+spec fn has_learned(events: [Event], courier: CourierId, id: CardId) -> Bool {
+  tells_of(events, courier, :delivered(id))
+    or tells_of(events, courier, :gave_up(:get(id), :not_there))
 }
 
 spec fn tells_of_every_move(events: [Event], before: Mail, after: Mail, turn: Int) -> Bool {

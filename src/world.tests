@@ -1,4 +1,6 @@
+import random { Rng }
 import ./samples { Move, ann_a, bob_a, cat_a, play_until, send_moves, small_race, small_setup }
+import ./setup { CardId }
 import ./sky { Sky, reaches }
 
 test "of two couriers at the door, the one that landed first delivers first" {
@@ -116,6 +118,43 @@ test "every courier is sighted once on every turn" (sky: Sky, moves: List<Move>)
     sighted = race.events[earlier..].filter(event => event.fact is :sighted(_))
     for courier in race.couriers {
       expect sighted.count(event => event.courier == courier.id) == 1
+    }
+  }
+}
+
+// Has couriers get their orders again, as when a player adds an errand to one.
+fn retype_orders(edit race: World, edit rng: Rng) {
+  for id in race.couriers.map(courier => courier.id) {
+    if not rng.chance(0.3) { continue }
+    earlier = race.orders.last_where(order => order.courier == id)?.steps else []
+    card = CardId(rng.below(race.setup.cards.size))
+    added: List<Step> = if rng.chance(0.5) { [:get(card)] } else { [:get(card), :give(card)] }
+    race.send(id, copy (earlier + added).last_items(8))
+  }
+}
+
+test "a courier skips the trip for just the cards that it has itself delivered or found gone" (
+  sky: Sky,
+  seed: u64,
+) {
+  var race = small_race(sky), rng = random.new(seed), learned = Set<(CourierId, CardId)>()
+  while not race.is_over() {
+    retype_orders(edit race, edit rng)
+    race.play_turn()
+  }
+
+  for event in race.events {
+    match event.fact {
+      :did(:delivered(id)) => _ = learned.add((event.courier, id))
+      :did(:gave_up(:get(id), :not_there)) => {
+        is_at_office = event.spot == sky.spot(race.setup.cards[id].office, event.spot.turn)
+        expect is_at_office or learned.has((event.courier, id))
+        learned.add((event.courier, id))
+      }
+      :reported(courier) => if courier.steps_left().first() is some(:get(id)) {
+        expect not learned.has((event.courier, id))
+      }
+      else => {}
     }
   }
 }
