@@ -17,8 +17,6 @@ These readings are the ones that the owner may want to change:
   alternative is for every turn to run its full time.
 - **Which turn is a late command for?** The one that's running when it arrives. So a `done` that just
   misses the deadline ends the player's next turn, and can't be taken back. It could name its turn.
-- **Should a courier skip `get` for a card that it has itself delivered?** It doesn't. It flies back
-  to the post office to find the card gone, as its forecast warns.
 - **Will strangers be able to reach the server?** It's built for friends. A seated connection keeps
   its place however long it's silent, and anyone can open rooms until a paused race is forgotten.
   A full server forgets any race that nobody is at, and not the one that has waited longest. The
@@ -32,14 +30,20 @@ These readings are the ones that the owner may want to change:
 4. My orders are secret, and nobody else can command my couriers.
 5. No card is delivered before the birthday, or scored twice, and only one card is the first.
 6. A friend who goes quiet or loses their connection can't hold up the race for good.
+7. A courier never sets off for a card that it has itself delivered or found gone.
+8. Away from a card's post office, a courier acts on nothing about that card but what it has itself
+   carried, delivered or found gone.
 
 ## Other rules that a player would notice
 
 - A turn's events happen after its orders are given, so even news from home is on the next board.
 - Among couriers that land on the same turn, the right of way goes round the seats in joining order:
   on turn T it starts at seat T mod the number of players, counting from 0. One player's go a, b, c.
-- A step that can't be done is skipped, and only the courier's owner hears why. A courier learns that
-  a card has gone only at the post office. A card can't be put down or handed over.
+- A step that can't be done is skipped, and only the courier's owner hears why. A card can't be put
+  down or handed over.
+- A courier with a full bag still finds out if the card that it asks for has gone. If the card is
+  there, it learns nothing, and will come back for it when it's told to.
+- A courier that gives up its last step in flight carries on to where it was going, as after `stop`.
 - An order has at most 8 steps, and can be changed or canceled until the turn ends, even after `done`.
 - A race always lasts all 24 turns, since ending early would tell everyone that the cards were gone.
 - Homes are drawn at random and aren't equal: the inner planets get their news sooner.

@@ -39,6 +39,9 @@ times. If you're cut off, connect again and type the `rejoin` line that you were
 - On a planet, couriers are served in the order that they landed.
 - News and orders travel 100 a turn, and couriers 60, in a sky that's 600 across. A courier carries
   on with its old order until the new one reaches it, and may then turn around in flight.
+- A courier remembers, for the whole race, each card that it has itself delivered or found gone. It
+  gives up a `get` for one at once, wherever it is, and takes its next step. So to add an errand, you
+  can type the old steps again. It learns nothing from you, from other couriers or by watching.
 - Rivals see where your couriers go and what they carry, once that news reaches them. They don't see
   your orders until the replay.
 
@@ -64,6 +67,9 @@ Proved:
   order, skips one only if it's done already or can't be done, and always gets on with the next. It
   collects a card, or finds it gone, only on the planet of its post office, and delivers it only on
   the recipient's.
+- **A courier's memory.** It has just the cards that the courier has itself delivered or found gone,
+  and they really have gone. The courier never makes for one of them. Away from a card's post office,
+  it ends a `get` just when the card is in its own bag or its own memory.
 - **Cards.** Each card has exactly one place, by its type. No turn adds or loses a card, moves one
   between couriers or undoes a delivery, and each move has its event. No courier carries more than
   two, and no card is delivered before the birthday. Only the first of a recipient's cards to be

@@ -1,5 +1,5 @@
-// A courier, and how it hears and follows orders. It only ever acts on what's aboard, and on what
-// it finds on the planet where it has landed.
+// A courier, and how it hears and follows orders. It only ever acts on what's aboard, what it
+// remembers doing, and what it finds on the planet where it has landed.
 import ./mail { Mail, Setback, bag_size, cards_in, carrier, only_moved_on }
 import ./setup { Card, CardId, CourierId, Setup }
 import ./sky { Flight, Planet, Sky, Spot, could_reach, is_in_couriers_range, passes, reaches }
@@ -23,6 +23,7 @@ pub type Courier {
   pub readonly whereabouts: Whereabouts,
   pub readonly order: Order? = none,
   steps_done: Size = 0,
+  pub readonly gone: List<CardId> = [],  // the cards that it has itself delivered or found gone
 }
 
 pub fn Courier.new(id: CourierId, home: Planet) -> Courier {
@@ -105,7 +106,7 @@ pub spec fn order_in_force(courier: Courier, orders: [Order], here: Spot) -> Ord
 // Takes up the newest order that has reached the courier, and returns it if it's new. `orders` has
 // all that have been sent to anyone, oldest first.
 pub fn Courier.listen(edit self, orders: [Order], sky: Sky, turn: Int) -> Order? {
-  claim @id == old @id and @whereabouts == old @whereabouts
+  claim @id == old @id and @whereabouts == old @whereabouts and @gone == old @gone
   claim @order == order_in_force(old self, orders, (old @whereabouts).spot(sky, turn))
   claim if result is none { self == old self }
   claim if result is some(order) {
@@ -134,15 +135,49 @@ pub spec fn is_on(whereabouts: Whereabouts, planet: Planet?) -> Bool {
 }
 
 // A courier does only what one of its steps says, and deals with a card only on the step's planet.
-// All that it can know from afar is what's in its own bag.
-pub spec fn is_called_for(act: Act, steps: [Step], here: Whereabouts, cards: [Card]) -> Bool {
+// All that it can know from afar is what's in its own bag, and the cards that it remembers are
+// `gone`.
+pub spec fn is_called_for(
+  act: Act,
+  steps: [Step],
+  here: Whereabouts,
+  gone: [CardId],
+  cards: [Card],
+) -> Bool {
   match act {
     :landed(planet) => is_on(here, planet)
     :set_off(flight) => any step in steps { goal(step, cards) == flight.planet }
     :collected(id) => steps.has(:get(id)) and is_on(here, goal(:get(id), cards))
     :delivered(id) => steps.has(:give(id)) and is_on(here, goal(:give(id), cards))
-    :gave_up(step, why) =>
-      steps.has(step) and (why is :not_aboard or is_on(here, goal(step, cards)))
+    :gave_up(step, why) => steps.has(step) and match why {
+      :not_aboard => true
+      :not_there => step is :get(id) and gone.has(id)
+      else => is_on(here, goal(step, cards))
+    }
+  }
+}
+
+// A courier forgets nothing. It learns that a card has gone only by delivering it, or by asking for
+// it at its post office.
+spec fn learns_from(
+  acts: [Act],
+  before: [CardId],
+  after: [CardId],
+  here: Whereabouts,
+  cards: [Card],
+) -> Bool {
+  every id: CardId {
+    after.has(id)
+      == (before.has(id)
+        or acts.has(:delivered(id))
+        or (acts.has(:gave_up(:get(id), :not_there)) and is_on(here, goal(:get(id), cards))))
+  }
+}
+
+// Every card that the courier remembers really has gone.
+pub spec fn remembers_truly(courier: Courier, mail: Mail) -> Bool {
+  every id in courier.gone {
+    id < mail.items.size and mail.items[id].place is not :at_office
   }
 }
 
@@ -180,9 +215,11 @@ spec fn is_settled(
   }
 }
 
-// A courier never idles. It's flying to where the step is done, or is there before the birthday.
-spec fn is_working_on(step: Step, whereabouts: Whereabouts, cards: [Card], turn: Int) -> Bool {
-  match whereabouts {
+// A courier never idles. It's flying to where the step is done, or is there before the birthday. It
+// spends no time on a card that it knows has gone.
+spec fn is_working_on(step: Step, courier: Courier, cards: [Card], turn: Int) -> Bool {
+  if step is :get(wanted) and courier.gone.has(wanted) { return false }
+  match courier.whereabouts {
     :flying(flight) => goal(step, cards) == flight.planet
     :landed(here, _) => goal(step, cards) == here
       and step is :give(id)
@@ -193,7 +230,7 @@ spec fn is_working_on(step: Step, whereabouts: Whereabouts, cards: [Card], turn:
 
 pub spec fn is_busy(courier: Courier, cards: [Card], turn: Int) -> Bool {
   step = to_do(courier).first() else return true
-  is_working_on(step, courier.whereabouts, cards, turn)
+  is_working_on(step, courier, cards, turn)
 }
 
 // Follows the order that the courier has, as far as it can this turn.
@@ -209,7 +246,7 @@ pub fn Courier.work(edit self, edit mail: Mail, setup: Setup, turn: Int) -> List
   // It lands when its flight ends, and only sets off from where it is, and for one of its steps.
   claim is_next(here, @whereabouts, setup.sky, turn)
   claim if to_do(self).is_empty() { @whereabouts == here }
-  claim every act in result { is_called_for(act, steps, here, cards) }
+  claim every act in result { is_called_for(act, steps, here, @gone, cards) }
 
   // It takes its steps in order, leaves none out, and gets on with the next.
   claim to_do(self).size <= steps.size and to_do(self) == steps[steps.size - to_do(self).size..]
@@ -218,6 +255,9 @@ pub fn Courier.work(edit self, edit mail: Mail, setup: Setup, turn: Int) -> List
   }
 
   claim is_busy(self, cards, turn)
+
+  claim learns_from(result, old @gone, @gone, here, cards)
+  claim if remembers_truly(old self, old mail) { remembers_truly(self, mail) }
 
   var acts = List<Act>()
   if @whereabouts is :flying(flight) and flight.to.turn == turn {
@@ -230,7 +270,9 @@ pub fn Courier.work(edit self, edit mail: Mail, setup: Setup, turn: Int) -> List
     invariant @steps_done == old @steps_done + at
     invariant only_moved_on(old mail, mail) and cards_in(mail) == cards
     invariant accounts_for(acts, @id, old mail, mail, turn)
-    invariant every act in acts { is_called_for(act, steps, here, cards) }
+    invariant every act in acts { is_called_for(act, steps, here, @gone, cards) }
+    invariant learns_from(acts, old @gone, @gone, here, cards)
+    invariant if remembers_truly(old self, old mail) { remembers_truly(self, mail) }
     invariant every k in 0..at { is_settled(steps[k], @id, here, acts, mail) }
 
     if not @try_step(step, edit mail, setup, turn, edit acts) { break }
@@ -256,20 +298,32 @@ fn Courier.try_step(
   claim (old acts).is_prefix_of(acts)
   claim accounts_for(acts[old acts.size..], @id, old mail, mail, turn)
   claim every act in acts[old acts.size..] {
-    is_called_for(act, [step], old @whereabouts, cards_in(mail))
+    is_called_for(act, [step], old @whereabouts, @gone, cards_in(mail))
+  }
+
+  claim learns_from(acts[old acts.size..], old @gone, @gone, old @whereabouts, cards_in(mail))
+  claim if remembers_truly(old self, old mail) { remembers_truly(self, mail) }
+
+  // Away from its post office, only the courier's own bag and memory can end a `get`, and they do.
+  claim if step is :get(id) and not is_on(old @whereabouts, goal(step, cards_in(mail))) {
+    is_aboard = (old mail).items.get(id)?.place == :aboard(@id)
+    result == (is_aboard or @gone.has(id))
+      and if result {
+        acts[old acts.size..] == if is_aboard { [] } else { [:gave_up(step, :not_there)] }
+      }
   }
 
   claim if result {
     @whereabouts == old @whereabouts and is_settled(step, @id, @whereabouts, acts, mail)
   } else {
-    is_working_on(step, @whereabouts, cards_in(mail), turn)
+    is_working_on(step, self, cards_in(mail), turn)
   }
 
   // It only gives up for a true reason.
   claim every act in acts[old acts.size..] {
     match act {
       :gave_up(:get(id), :not_there) =>
-        id < mail.items.size and mail.items[id].place is not :at_office
+        (old @gone).has(id) or (id < mail.items.size and mail.items[id].place is not :at_office)
       :gave_up(:get(_), :bag_full) =>
         mail.items.count(item => item.place == :aboard(@id)) >= bag_size
       :gave_up(:give(id), :not_aboard) =>
@@ -283,9 +337,15 @@ fn Courier.try_step(
     :fly(planet) => return @head_for(planet, setup.sky, turn, edit acts)
     :get(id) => {
       if mail.items[id].place == :aboard(@id) { return true }  // The player may not know that yet.
+      if @gone.has(id) {
+        acts.push(:gave_up(step, :not_there))
+        return true
+      }
+
       office = mail.items[id].card.office
       if not @head_for(office, setup.sky, turn, edit acts) { return false }
       setback = mail.collect(id, @id, office)
+      if setback is some(:not_there) { @gone.push(id) }
       acts.push(if setback is some(why) { :gave_up(step, why) } else { :collected(id) })
     }
     :give(id) => {
@@ -299,6 +359,7 @@ fn Courier.try_step(
 
       // It waits for the birthday.
       if mail.deliver(id, @id, planet, turn) is not none { return false }
+      @gone.push(id)
       acts.push(:delivered(id))
     }
   }

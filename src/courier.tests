@@ -50,6 +50,18 @@ test "a step that can't be done is skipped" {
   ]
 }
 
+test "a courier remembers a delivery from that very turn, and through any orders" {
+  lines = diary([
+    order_on(1, [:get(0), :give(0), :get(0)]),
+    order_on(13, []),
+    order_on(16, [:get(0), :fly(:earth)]),
+  ])
+  expect lines[4..] == [
+    "12 gave 0", "12 not_there", "15 heard 13", "18 heard 16", "18 not_there", "18 to earth",
+    "23 on earth",
+  ]
+}
+
 test "a courier ignores another's orders" {
   expect diary([Order { ..order_on(1, [:get(0)]), courier: bob_a }]) == []
 }

@@ -1,7 +1,7 @@
 // What's really happening in a race. Players are only shown a Picture of it, until it's over.
 import ./courier {
   Act, Courier, Order, Step, Whereabouts, is_at, is_busy, is_called_for, is_next, is_on_course,
-  on_turn, order_in_force, to_do,
+  on_turn, order_in_force, remembers_truly, to_do,
 }
 import ./mail { Item, Mail, cards_in, carrier, only_moved_on }
 import ./setup { CardId, CourierId, Letter, Setup, last_turn }
@@ -10,8 +10,8 @@ import ./sky { Sky, Spot }
 pub type Fact =
   | heard(Order)
   | did(Act)
-  | sighted(Whereabouts)  // what anyone can see of a courier at the end of a turn
-  | reported(Courier)     // what it tells its owner then
+  | sighted(Whereabouts)       // what anyone can see of a courier at the end of a turn
+  | reported(Frozen<Courier>)  // what it tells its owner then. Frozen keeps the other events small.
 
 // `spot` is where and when it happened, so its news spreads from there.
 pub data Event { courier: CourierId, spot: Spot, fact: Fact }
@@ -29,6 +29,11 @@ pub type World {
   // No two couriers share an id.
   claim every i, courier in @couriers { position(courier.id) == i }
   claim every courier in @couriers { is_on_course(courier.whereabouts, @setup.sky, @turn) }
+  // A courier remembers just the cards that it has itself delivered or found gone, and is right.
+  claim every courier in @couriers {
+    every id: CardId { courier.gone.has(id) == has_learned(@events, courier.id, id) }
+  }
+  claim every courier in @couriers { remembers_truly(courier, @mail) }
   claim every method { only_moved_on(old @mail, @mail) }
   claim every method { @turn >= old @turn and @setup == old @setup }
   // An order that left on an earlier turn can't be called back or changed, and none is backdated.
@@ -152,16 +157,17 @@ spec fn obeys(event: Event, before: [Courier], after: [Courier], setup: Setup, t
   i = position(event.courier)
   i < before.size
     and i < after.size
-    and is_ordered(event.fact, before[i].whereabouts, after[i].order, setup, turn)
+    and is_ordered(event.fact, before[i].whereabouts, after[i], setup, turn)
 }
 
-spec fn is_ordered(fact: Fact, was: Whereabouts, held: Order?, setup: Setup, turn: Int) -> Bool {
+spec fn is_ordered(fact: Fact, was: Whereabouts, now: Courier, setup: Setup, turn: Int) -> Bool {
   match fact {
-    :heard(order) => held == order
+    :heard(order) => now.order == order
     :did(act) => is_called_for(
       act,
-      if held is some(order) { order.steps } else { [] },
+      if now.order is some(order) { order.steps } else { [] },
       on_turn(was, turn),
+      now.gone,
       setup.cards,
     )
     :sighted(_) | :reported(_) => true
@@ -229,7 +235,9 @@ fn World.hear_orders(edit self) {
         and @couriers[j].order == order
     }
 
-    if @couriers[i].listen(@orders, @setup.sky, @turn) is some(order) { @record(i, :heard(order)) }
+    if @couriers[i].listen(@orders, @setup.sky, @turn) is some(order) {
+      @events.push(stamp(:heard(order), @couriers[i], @setup.sky, @turn))
+    }
   }
 }
 
@@ -248,13 +256,7 @@ fn World.serve(edit self, i: Size) {
   claim tells_of_every_move(@events[old @events.size..], old @mail, @mail, @turn)
   claim every at in old @events.size..@events.size {
     is_in_its_place(@events[at], @setup)
-      and is_ordered(
-        @events[at].fact,
-        old @couriers[i].whereabouts,
-        @couriers[i].order,
-        @setup,
-        @turn,
-      )
+      and is_ordered(@events[at].fact, old @couriers[i].whereabouts, @couriers[i], @setup, @turn)
   }
 
   // Sightings and reports are true.
@@ -276,11 +278,11 @@ fn World.serve(edit self, i: Size) {
         and is_stamped(@events[at], @couriers[i], @setup.sky, @turn)
     }
 
-    @record(i, :did(act))
+    @events.push(stamp(:did(act), @couriers[i], @setup.sky, @turn))
   }
 
-  @record(i, :sighted(@couriers[i].whereabouts))
-  @record(i, :reported(@couriers[i]))
+  @events.push(stamp(:sighted(@couriers[i].whereabouts), @couriers[i], @setup.sky, @turn))
+  @events.push(stamp(:reported(Frozen.of(@couriers[i])), @couriers[i], @setup.sky, @turn))
   prove every k, act in acts {
     @events[old @events.size..][k].fact == :did(act)
       and @events[old @events.size..][k].courier == @couriers[i].id
@@ -307,14 +309,8 @@ fn World.queue(self) -> List<Size> {
   queue
 }
 
-fn World.record(edit self, i: Size, take fact: Fact) {
-  claim self == World { ..old self, events: @events }
-  claim @events.size == old @events.size + 1 and (old @events).is_prefix_of(@events)
-  claim i < @couriers.size
-  claim @events[old @events.size].fact == old fact
-  claim is_stamped(@events[old @events.size], @couriers[i], @setup.sky, @turn)
+fn stamp(take fact: Fact, courier: Courier, sky: Sky, turn: Int) -> Event {
+  claim result.fact == old fact and is_stamped(result, courier, sky, turn)
 
-  courier = @couriers[i]
-  spot = courier.whereabouts.spot(@setup.sky, @turn)
-  @events.push(Event { courier: courier.id, spot, fact })
+  Event { courier: courier.id, spot: courier.whereabouts.spot(sky, turn), fact }
 }
