@@ -15,8 +15,6 @@ These readings are the ones that the owner may want to change:
   Hiding that would take replies that are sent at fixed times. One person can also take two seats.
 - **May a turn end early?** Yes, once everyone is done, which tells them all so at once. The
   alternative is for every turn to run its full time.
-- **Which turn is a late command for?** The one that's running when it arrives. So a `done` that just
-  misses the deadline ends the player's next turn, and can't be taken back. It could name its turn.
 - **Will strangers be able to reach the server?** It's built for friends. A seated connection keeps
   its place however long it's silent, and anyone can open rooms until a paused race is forgotten.
   A full server forgets any race that nobody is at, and not the one that has waited longest. The
@@ -33,6 +31,7 @@ These readings are the ones that the owner may want to change:
 7. A courier never sets off for a card that it has itself delivered or found gone.
 8. Away from a card's post office, a courier acts on nothing about that card but what it has itself
    carried, delivered or found gone.
+9. In a race, whether my command is refused tells me nothing new about a rival.
 
 ## Other rules that a player would notice
 
@@ -45,6 +44,9 @@ These readings are the ones that the owner may want to change:
   there, it learns nothing, and will come back for it when it's told to.
 - A courier that gives up its last step in flight carries on to where it was going, as after `stop`.
 - An order has at most 8 steps, and can be changed or canceled until the turn ends, even after `done`.
+- A `done` that counts can't be taken back. The 5 seconds for a late one start when the server ends
+  the turn, up to a second after its deadline, and include their last instant. They start again each
+  time that the clock ends a turn without the player, even if their last `done` was refused.
 - A race always lasts all 24 turns, since ending early would tell everyone that the cards were gone.
 - Homes are drawn at random and aren't equal: the inner planets get their news sooner.
 - Equal scores share the win.

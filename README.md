@@ -31,6 +31,9 @@ times. If you're cut off, connect again and type the `rejoin` line that you were
 ## The game
 
 - A race has 24 turns. A turn ends when everyone has typed `done`, or its time is up.
+- If the time runs out while you're connected and aren't done, and your next `done` on that
+  connection comes within 5 seconds, it's refused, since it may have been meant for the old turn. Type
+  it again to end the new one. A late `send` or `cancel` is for the turn that's running.
 - You have a home planet and three couriers. Each can carry two cards.
 - Everyone on the list of birthdays has two cards, which start at post offices on other planets.
   Anyone may collect any card. A courier that's early waits for the birthday.
@@ -58,7 +61,8 @@ Proved:
 - **News.** A player's picture has exactly the events whose signal has reached their home, less a
   rival's orders and private reports. A room gives a connection only its own player's picture until
   turn 24 has been played, and nothing ends a race sooner. Whether a room refuses a seated player's
-  command in a race, and why, depends only on the deal, the turn and that player's own orders.
+  command in a race, and why, depends only on the deal, the turn, that player's own orders and when
+  they themselves ran out of time. No rival's command changes whether they did.
 - **Orders.** A room accepts any order that names real cards from a seated player in a race. It
   starts from their home on that turn, just as it was given. Only their own `send` or `cancel` can
   change it, and nothing can once the turn is over. On each turn, the order that a courier holds is
@@ -81,6 +85,9 @@ Proved:
 - **The clock.** A turn gets one turn's time from when it starts, or resumes after a pause. While
   anyone is connected, nothing moves that deadline, and a room that's told that it has passed plays
   the turn. The clock never unseats a player, unless nobody is connected and the pause has run out.
+- **A late `done`.** When the clock ends a turn, just the players who are connected and aren't done
+  have run out of time. A room refuses the first `done` of each within 5 seconds, unless they've
+  rejoined, and counts every other in a race. A refusal changes neither the race nor a rival's seat.
 
 Only tested:
 

@@ -2,7 +2,7 @@
 import shared_state { SharedState, Table, Visitor }
 import tasks
 import ./courier { Step }
-import ./room { ConnectionId, House, Name, Progress, Refusal, Room, View }
+import ./room { ConnectionId, DoneOutcome, House, Name, Progress, Refusal, Room, View }
 import ./setup { Letter }
 
 const any_room_changed = tasks.Notify.new()
@@ -38,14 +38,14 @@ fn Hub.open(edit self, room_name: Name) -> edit Room fails Refusal {
   @rooms.get_or_insert(room_name, Room())
 }
 
-// Changes a room if it's still there, and tells its players.
-fn change_room<E>(room_name: Str, change: fn(edit Room) fails E) -> Bool {
+// Changes a room and tells its players, or returns none if it's no longer there.
+fn change_room<T: Owned, E>(room_name: Str, change: fn(edit Room) -> T fails E) -> T? {
   shared_state.change(Rooms, (hub, tx) => {
-    edit changed = hub.rooms.get_to_edit(room_name) else return false
-    change(edit changed)
+    edit changed = hub.rooms.get_to_edit(room_name) else return none
+    outcome = change(edit changed)
     if changed.is_abandoned() { hub.rooms.remove(room_name) }
     tx.wake_all(room_changed(room_name))
-    true
+    some(outcome)
   })
 }
 
@@ -62,10 +62,8 @@ pub fn join(room_name: Name, name: Name, key: Str) -> Ticket {
 
 pub fn rejoin(room_name: Name, key: Str) -> Ticket {
   connection = shared_state.change(Rooms, (hub, _) => hub.new_connection_id())
-  if not change_room(room_name, (edit it) => it.rejoin(key, connection, Clock.monotonic())) {
-    fail Refusal.wrong_key
-  }
-
+  change_room(room_name, (edit it) => it.rejoin(key, connection, Clock.monotonic()))
+    else fail Refusal.wrong_key
   Ticket { room_name, connection }
 }
 
@@ -113,13 +111,13 @@ pub fn Ticket.send(self, letter: Letter, steps: [Step]) {
 
 pub fn Ticket.cancel(self, letter: Letter) { @act((edit it) => it.cancel(@connection, letter)) }
 
-pub fn Ticket.mark_done(self) {
+pub fn Ticket.mark_done(self) -> DoneOutcome {
   @act((edit it) => it.mark_done(@connection, Clock.monotonic()))
 }
 
 pub fn Ticket.quit(self) { leave(@room_name, @connection, true) }
 
 // A ticket's room can only have gone after another connection took over its seat.
-fn Ticket.act(self, change: fn(edit Room) fails Refusal) {
-  if not change_room(@room_name, (edit it) => change(edit it)) { fail Refusal.unseated }
+fn Ticket.act<T: Owned>(self, change: fn(edit Room) -> T fails Refusal) -> T {
+  change_room(@room_name, (edit it) => change(edit it)) else fail Refusal.unseated
 }

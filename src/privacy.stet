@@ -9,25 +9,27 @@ pub type Request =
   | done
   | view
 
-fn refusal_of(
+type Answer = accepted | refused(Refusal) | late(running_turn: Int)
+
+fn answer_to(
   edit it: Room,
   connection: ConnectionId,
   request: Request,
   now: MonotonicTime,
-) -> Refusal? {
+) -> Answer {
   {
     match request {
       :start(seed, turn_time) => it.start(connection, seed, turn_time, now)
       :send(letter, steps) => it.send(connection, letter, steps)
       :cancel(letter) => it.cancel(connection, letter)
-      :done => it.mark_done(connection, now)
+      :done => if it.mark_done(connection, now) is :late(turn) { return :late(turn) }
       :view => _ = it.view(connection)
     }
   } catch refusal {
-    return refusal
+    return :refused(refusal)
   }
 
-  none
+  :accepted
 }
 
 spec fn own_orders(race: World, player: PlayerId) -> [Order] {
@@ -44,10 +46,11 @@ spec fn look_alike(one: Room, other: Room, connection: ConnectionId) -> Bool {
     and a.world.setup == b.world.setup
     and a.world.turn == b.world.turn
     and own_orders(a.world, player) == own_orders(b.world, player)
+    and one.seats[player].ran_out_at == other.seats[player].ran_out_at
 }
 
-// Whether a command is refused during a race, and why, depends only on the deal, the turn and the
-// player's own orders.
+// Whether a command is refused during a race, and why, depends only on the deal, the turn, the
+// player's own orders, and when they themselves ran out of time.
 pub fn refusals_tell_nothing(
   edit one: Room,
   edit other: Room,
@@ -58,7 +61,7 @@ pub fn refusals_tell_nothing(
   claim result
 
   spec were_alike = look_alike(one, other, connection)
-  first = refusal_of(edit one, connection, request, now)
-  second = refusal_of(edit other, connection, request, now)
+  first = answer_to(edit one, connection, request, now)
+  second = answer_to(edit other, connection, request, now)
   proof_only(not were_alike or first == second)
 }

@@ -11,6 +11,9 @@ import ./world { World }
 // How long a race is kept while nobody is connected to it.
 const pause_limit = 1h
 
+// How long after the clock ends a turn a `done` may still have been meant for it.
+const late_window = 5s
+
 // The name of a player or a room. Others see it, so it can't hold control characters.
 pub type Name = Text where 1 <= it.size <= 12 and it.bytes.all(b => b is 'a'..='z' | '0'..='9')
 
@@ -36,8 +39,18 @@ type Presence =
   | away     // They've waited out one turn's clock, and won't wait again.
   | quit
 
-// `key` is a secret that lets the player come back.
-type Seat { name: Name, key: Text, presence: Presence, is_done: Bool = false }
+type Seat {
+  name: Name,
+  key: Text,  // a secret that lets the player come back
+  presence: Presence,
+  is_done: Bool = false,
+  // When the clock ended the last turn without this player, until their next `done` or `rejoin`.
+  ran_out_at: MonotonicTime? = none,
+}
+
+// What became of a `done`. A late one isn't a Refusal, since a failure would undo the room's note
+// that the player has been warned.
+pub type DoneOutcome = counted | late(running_turn: Int)
 
 // How the server's owner wants races to be run. A seed deals every race the same way.
 pub data House { turn_time: Duration, seed: u64? }
@@ -49,6 +62,11 @@ type Race { world: Frozen<World>, turn_time: Duration, deadline: MonotonicTime }
 // Once the race has started, a seat's position is its PlayerId.
 pub type Room { seats: List<Seat> = [], race: Race? = none }
   claim @seats.size <= max_players
+  // A turn only ends early if its players are done, so that leaves none of them late. Nor does the
+  // clock if they're done, so a refusal can't tell them which of the two ended the turn.
+  claim every seat in @seats {
+    if seat.is_done { seat.ran_out_at is none }
+  }
   // The only ways to a seat are to join before the race, and to show the seat's key.
   claim every pub method except [join, rejoin] { nobody_sat_down(old self, self) }
   claim every pub method {
@@ -231,7 +249,9 @@ pub fn Room.rejoin(edit self, key: Str, connection: ConnectionId, now: Monotonic
   claim if fails { self == old self }
   claim same_players(old self, self)
   claim if succeeds {
-    any seat in @seats { seat.key == key and seat.presence == :here(connection) }
+    any seat in @seats {
+      seat.key == key and seat.presence == :here(connection) and seat.ran_out_at is none
+    }
   }
 
   claim every player, was in old @seats {
@@ -242,6 +262,7 @@ pub fn Room.rejoin(edit self, key: Str, connection: ConnectionId, now: Monotonic
     @seats.find_where(seat => sha256.constant_time_eq(seat.key, key)) else fail Refusal.wrong_key
   was_paused = @is_deserted()
   @seats[player].presence = :here(connection)
+  @seats[player].ran_out_at = none
   if was_paused and edit @race is some(race) { race.deadline = now + race.turn_time }
   @end_turn_if_all_done(now)
 }
@@ -377,22 +398,39 @@ pub fn Room.cancel(edit self, connection: ConnectionId, letter: Letter) {
   @edit_race((edit race) => race.cancel(courier))
 }
 
-pub fn Room.mark_done(edit self, connection: ConnectionId, now: MonotonicTime) {
+pub fn Room.mark_done(edit self, connection: ConnectionId, now: MonotonicTime) -> DoneOutcome {
   claim clock_starts_now(old self, self, now)
   claim respects_the_others(old self, self, connection)
 
-  // Any player in a race can end their turn, and the last to do so ends it for everyone.
+  // Any player in a race can end their turn, and the last to do so ends it for everyone. It never
+  // takes more than two tries.
   claim succeeds
     == (old @race is some(was) and was.world.turn <= last_turn and is_seated(old self, connection))
   claim if succeeds {
     not waits_for_nobody(self)
       and @seat_of(connection) is some(player)
-      and @seats[player].is_done == is_same_turn(old self, self)
+      and @seats[player].ran_out_at is none
+      and if result is :counted { @seats[player].is_done == is_same_turn(old self, self) }
   }
 
-  _ = @running_race()
-  @seats[@player_at(connection)].is_done = true
+  // The first `done` within 5 seconds of running out of time doesn't count, and every other does.
+  claim if succeeds and (old self).seat_of(connection) is some(player) {
+    if old @seats[player].ran_out_at is some(then) and now <= then + 5s {
+      @race is some(race)
+        and result == :late(race.world.turn)
+        and @race == old @race
+        and not @seats[player].is_done
+    } else {
+      result is :counted
+    }
+  }
+
+  turn = @running_race().turn
+  edit seat = @seats[@player_at(connection)]
+  if seat.ran_out_at.take() is some(then) and now <= then + late_window { return :late(turn) }
+  seat.is_done = true
   @end_turn_if_all_done(now)
+  :counted
 }
 
 fn Room.is_racing(self) -> Bool { @race is some(race) and not race.world.is_over() }
@@ -435,6 +473,18 @@ pub fn Room.watch_clock(edit self, now: MonotonicTime) {
       }
   }
 
+  // Just those who are connected and aren't done run out of time, whatever their rivals have done.
+  claim every player, was in old @seats {
+    @seats[player].ran_out_at
+      == if not has_run_out(old self, now) {
+        was.ran_out_at
+      } else if was.presence is :here(_) and not was.is_done {
+        now
+      } else {
+        none
+      }
+  }
+
   if not @is_due(now) { return }
   if @is_deserted() {
     for edit seat in @seats { seat.presence = :quit }
@@ -443,6 +493,7 @@ pub fn Room.watch_clock(edit self, now: MonotonicTime) {
 
   for edit seat in @seats {
     if seat.presence is :dropped { seat.presence = :away }
+    seat.ran_out_at = if seat.presence is :here(_) and not seat.is_done { now } else { none }
   }
 
   @end_turn(now)

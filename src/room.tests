@@ -51,9 +51,10 @@ test "a done counts unless it's the first on its connection, within 5 seconds of
       }
       (_, some(connection)) => {
         is_late = terminals[player].ran_out_at.take() is some(then) and now - then <= 5s
-        it.mark_done(connection, now)
+        outcome = it.mark_done(connection, now)
         has_counted = it.seats[player].is_done or it.turn() > turn
         expect has_counted == not is_late
+        expect outcome == if is_late { :late(turn) } else { :counted }
         terminals[player].is_done = has_counted
       }
     }

@@ -144,9 +144,10 @@ fn run(ticket: Ticket, typed: Command, house: House) -> Text fails Refusal {
       ticket.cancel(letter)
       "This turn's order for {letter.name} won't be sent."
     }
-    :done => {
-      ticket.mark_done()
-      "You're done with this turn."
+    :done => match ticket.mark_done() {
+      :counted => "You're done with this turn."
+      :late(turn) =>
+        "Turn {turn - 1} had already run out of time. To end turn {turn}, type done again."
     }
     :look => describe(ticket, if ticket.progress() is :turn(turn) { turn - 1 } else { 0 })
     :cards => match ticket.view() {
