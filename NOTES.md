@@ -2,23 +2,7 @@
 
 ## Open questions
 
-SPEC.md is a short brief, so the numbers and most rules of play are my own. README.md gives them.
-These readings are the ones that the owner may want to change:
-
-- **What does "before a rival does" mean when two couriers both wait for the birthday?** The one
-  that landed first delivers first. Each recipient has two cards, which anyone may collect.
-- **May the replay show events whose news is still on its way?** Yes. It comes after the last turn,
-  when nobody can act on it. It's the one exception to rules 1 and 4.
-- **Should a race survive a restart of the server?** The brief doesn't ask for it, so it doesn't.
-- **Does rule 1 have to hold against a player who cheats?** Only the text of the replies keeps it.
-  Timing thousands of commands shows roughly how much has happened out of sight, though not what.
-  Hiding that would take replies that are sent at fixed times. One person can also take two seats.
-- **May a turn end early?** Yes, once everyone is done, which tells them all so at once. The
-  alternative is for every turn to run its full time.
-- **Will strangers be able to reach the server?** It's built for friends. A seated connection keeps
-  its place however long it's silent, and anyone can open rooms until a paused race is forgotten.
-  A full server forgets any race that nobody is at, and not the one that has waited longest. The
-  alternatives are a password, or to turn new rooms away and to close idle ones.
+None.
 
 ## Rules that must always hold
 
@@ -34,6 +18,20 @@ These readings are the ones that the owner may want to change:
 9. In a race, whether my command is refused tells me nothing new about a rival.
 
 ## Other rules that a player would notice
+
+The owner has settled these:
+
+- When two couriers both wait for a birthday, the one that landed first delivers first.
+- The replay may show events whose news is still on its way. It comes after the last turn, when
+  nobody can act on it. It's the one exception to rules 1 and 4.
+- A restart of the server ends the races.
+- A turn ends early once everyone is done, which tells them all so at once.
+- The server is for friends, so rules 1 and 9 are about the text of its replies. It needn't hide how
+  long a reply takes, stop one person taking two seats, or keep strangers out. A seated connection
+  keeps its place however long it's silent, and anyone can open rooms until a paused race is
+  forgotten. A full server forgets any race that nobody is at, not the one that has waited longest.
+
+SPEC.md is a short brief, so the rest are the programmer's choices:
 
 - A turn's events happen after its orders are given, so even news from home is on the next board.
 - Among couriers that land on the same turn, the right of way goes round the seats in joining order:
