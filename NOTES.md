@@ -16,6 +16,10 @@ None.
 8. Away from a card's post office, a courier acts on nothing about that card but what it has itself
    carried, delivered or found gone.
 9. In a race, whether my command is refused tells me nothing new about a rival.
+10. Unless a rival or another order of mine interferes, an errand that I order from the list goes just
+    as listed.
+11. A `then` never makes a courier drop, repeat or reorder a step, and does nothing until it arrives.
+12. Errands and forecasts tell me nothing that my news hasn't.
 
 ## Other rules that a player would notice
 
@@ -41,7 +45,16 @@ SPEC.md is a short brief, so the rest are the programmer's choices:
 - A courier with a full bag still finds out if the card that it asks for has gone. If the card is
   there, it learns nothing, and will come back for it when it's told to.
 - A courier that gives up its last step in flight carries on to where it was going, as after `stop`.
-- An order has at most 8 steps, and can be changed or canceled until the turn ends, even after `done`.
+- An order has at most 8 steps, and can be changed, lengthened or canceled until the turn ends, even
+  after `done`.
+- A `then` that both goes over 8 steps and names no real card is refused for its length, as a `send` is.
+- A `then` that lengthens an order moves it to the end of that turn's orders in the replay, as a
+  second `send` does.
+- Another courier's forecast counts as changed only if its rows are. They don't say which card is the
+  first, so beating it to a birthday doesn't show it again.
+- An errand is listed whatever it gains, even if that's nothing or a loss. Its card's collection may be
+  on a turn that's past, if the news of that hasn't come yet.
+- `errands` with no courier gets a hint about what to type.
 - A `done` that counts can't be taken back. The 5 seconds for a late one start when the server ends
   the turn, up to a second after its deadline, and include their last instant. They start again each
   time that the clock ends a turn without the player, even if their last `done` was refused.
