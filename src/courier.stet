@@ -6,8 +6,11 @@ import ./sky { Flight, Planet, Sky, Spot, could_reach, is_in_couriers_range, pas
 
 pub type Step = fly(Planet) | get(CardId) | give(CardId)
 
-// When an order reaches its courier, it replaces whatever the courier was doing.
-pub data Order { courier: CourierId, steps: List<Step>, sent: Spot }
+// When it arrives, a `send` replaces the steps that its courier has left, and a `then` adds to
+// them.
+pub type OrderKind = send | then
+
+pub data Order { courier: CourierId, kind: OrderKind, steps: List<Step>, sent: Spot }
 
 pub type Whereabouts = landed(planet: Planet, since: Int) | flying(Flight)
 
@@ -21,8 +24,9 @@ pub type Act =
 pub type Courier {
   pub readonly id: CourierId,
   pub readonly whereabouts: Whereabouts,
-  pub readonly order: Order? = none,
-  steps_done: Size = 0,
+  // the turn on which the newest order that it has heard was sent
+  pub readonly last_heard: Int = 0,
+  pub readonly steps_left: List<Step> = [],
   pub readonly gone: List<CardId> = [],  // the cards that it has itself delivered or found gone
 }
 
@@ -83,42 +87,73 @@ pub fn Whereabouts.arrival(self) -> Int {
   }
 }
 
-// The steps of its order that the courier hasn't finished.
-pub spec fn to_do(courier: Courier) -> [Step] {
-  order = courier.order else return []
-  order.steps[min(courier.steps_done, order.steps.size)..]
+// The courier's own orders that have got as far as `here`, and are newer than any that it has
+// heard.
+pub spec fn arrivals(courier: Courier, orders: [Order], here: Spot) -> [Order] {
+  orders.filter(order => {
+    order.courier == courier.id
+      and order.sent.turn > courier.last_heard
+      and could_reach(order.sent, here)
+  })
 }
 
-pub fn Courier.steps_left(self) -> List<Step> {
-  claim result == to_do(self)
-
-  order = @order else return []
-  copy order.steps[@steps_done..]
-}
-
-// The order that a courier at `here` has to follow: the newest of its own that has got that far.
-pub spec fn order_in_force(courier: Courier, orders: [Order], here: Spot) -> Order? {
-  newest =
-    orders.find_last_where(order => order.courier == courier.id and could_reach(order.sent, here))
-  if newest is some(position) { orders[position] } else { courier.order }
-}
-
-// Takes up the newest order that has reached the courier, and returns it if it's new. `orders` has
-// all that have been sent to anyone, oldest first.
-pub fn Courier.listen(edit self, orders: [Order], sky: Sky, turn: Int) -> Order? {
-  claim @id == old @id and @whereabouts == old @whereabouts and @gone == old @gone
-  claim @order == order_in_force(old self, orders, (old @whereabouts).spot(sky, turn))
-  claim if result is none { self == old self }
-  claim if result is some(order) {
-    @order == order and old @order != order and to_do(self) == order.steps
+// What's left to do once these orders have been taken, one after another.
+pub spec fn steps_after(steps: [Step], orders: [Order]) -> [Step] {
+  last = orders.last() else return steps
+  match last.kind {
+    :send => last.steps
+    :then => steps_after(steps, orders[..orders.size - 1]) + last.steps
   }
+}
+
+// The orders that no later `send` among them replaces.
+spec fn not_replaced(orders: [Order]) -> [Order] {
+  claim every order in result { orders.has(order) }
+
+  last = orders.last() else return []
+  match last.kind {
+    :send => [last]
+    :then => not_replaced(orders[..orders.size - 1]) + [last]
+  }
+}
+
+// Whether `now` is the courier that `was`, once it has taken the orders that have just arrived.
+pub spec fn has_taken(was: Courier, now: Courier, arrived: [Order]) -> Bool {
+  now.id == was.id
+    and now.whereabouts == was.whereabouts
+    and now.gone == was.gone
+    and now.last_heard == (arrived.last()?.sent.turn else was.last_heard)
+    and now.steps_left == steps_after(was.steps_left, arrived)
+}
+
+// Takes the orders that have just reached the courier, and returns those that weren't replaced at
+// once. `orders` has all that have been sent to anyone, oldest first. A home is slower than a
+// signal, so none of them can overtake an older one.
+pub fn Courier.listen(edit self, orders: [Order], sky: Sky, turn: Int) -> List<Order> {
+  spec arrived = arrivals(old self, orders, (old @whereabouts).spot(sky, turn))
+  claim has_taken(old self, self, arrived)
+  claim result == not_replaced(arrived)
 
   here = @whereabouts.spot(sky, turn)
-  position = try orders.find_last_where(order => order.courier == @id and reaches(order.sent, here))
-  if @order == orders[position] { return none }
-  @order = orders[position]
-  @steps_done = 0
-  @order
+  news = orders.filter(order => {
+    order.courier == @id and order.sent.turn > @last_heard and reaches(order.sent, here)
+  })
+
+  var heard = List<Order>()
+  for at, order in news {
+    invariant has_taken(old self, self, news[..at]) and heard == not_replaced(news[..at])
+
+    if order.kind is :send {
+      @steps_left.clear()
+      heard.clear()
+    }
+
+    @steps_left.extend(order.steps)
+    @last_heard = order.sent.turn
+    heard.push(order)
+  }
+
+  heard
 }
 
 // The planet where a step is done.
@@ -229,28 +264,28 @@ spec fn is_working_on(step: Step, courier: Courier, cards: [Card], turn: Int) ->
 }
 
 pub spec fn is_busy(courier: Courier, cards: [Card], turn: Int) -> Bool {
-  step = to_do(courier).first() else return true
+  step = courier.steps_left.first() else return true
   is_working_on(step, courier, cards, turn)
 }
 
-// Follows the order that the courier has, as far as it can this turn.
+// Takes the steps that the courier has left, as far as it can this turn.
 pub fn Courier.work(edit self, edit mail: Mail, setup: Setup, turn: Int) -> List<Act> {
-  claim @id == old @id and @order == old @order
+  claim @id == old @id and @last_heard == old @last_heard
   claim only_moved_on(old mail, mail) and cards_in(mail) == cards_in(old mail)
   claim accounts_for(result, @id, old mail, mail, turn)
 
   spec here = on_turn(old @whereabouts, turn)
-  spec steps = to_do(old self)
+  spec steps = old @steps_left
   spec cards = cards_in(old mail)
 
   // It lands when its flight ends, and only sets off from where it is, and for one of its steps.
   claim is_next(here, @whereabouts, setup.sky, turn)
-  claim if to_do(self).is_empty() { @whereabouts == here }
+  claim if @steps_left.is_empty() { @whereabouts == here }
   claim every act in result { is_called_for(act, steps, here, @gone, cards) }
 
   // It takes its steps in order, leaves none out, and gets on with the next.
-  claim to_do(self).size <= steps.size and to_do(self) == steps[steps.size - to_do(self).size..]
-  claim every k in 0..steps.size - to_do(self).size {
+  claim @steps_left.size <= steps.size and @steps_left == steps[steps.size - @steps_left.size..]
+  claim every k in 0..steps.size - @steps_left.size {
     is_settled(steps[k], @id, here, result, mail)
   }
 
@@ -265,18 +300,21 @@ pub fn Courier.work(edit self, edit mail: Mail, setup: Setup, turn: Int) -> List
     @whereabouts = :landed(flight.planet, turn)
   }
 
-  for at, step in @steps_left() {
-    invariant @id == old @id and @order == old @order and @whereabouts == here
-    invariant @steps_done == old @steps_done + at
+  while @steps_left.first() is some(step) {
+    invariant @id == old @id and @last_heard == old @last_heard and @whereabouts == here
+    invariant @steps_left.size <= steps.size
+      and @steps_left == steps[steps.size - @steps_left.size..]
     invariant only_moved_on(old mail, mail) and cards_in(mail) == cards
     invariant accounts_for(acts, @id, old mail, mail, turn)
     invariant every act in acts { is_called_for(act, steps, here, @gone, cards) }
     invariant learns_from(acts, old @gone, @gone, here, cards)
     invariant if remembers_truly(old self, old mail) { remembers_truly(self, mail) }
-    invariant every k in 0..at { is_settled(steps[k], @id, here, acts, mail) }
+    invariant every k in 0..steps.size - @steps_left.size {
+      is_settled(steps[k], @id, here, acts, mail)
+    }
 
     if not @try_step(step, edit mail, setup, turn, edit acts) { break }
-    @steps_done += 1
+    @steps_left.remove(0)
   }
 
   acts
@@ -291,10 +329,10 @@ fn Courier.try_step(
   turn: Int,
   edit acts: List<Act>,
 ) -> Bool {
-  claim @id == old @id and @order == old @order
+  claim @id == old @id and @last_heard == old @last_heard
   claim only_moved_on(old mail, mail)
   claim is_next(old @whereabouts, @whereabouts, setup.sky, turn)
-  claim @steps_done == old @steps_done and cards_in(mail) == cards_in(old mail)
+  claim @steps_left == old @steps_left and cards_in(mail) == cards_in(old mail)
   claim (old acts).is_prefix_of(acts)
   claim accounts_for(acts[old acts.size..], @id, old mail, mail, turn)
   claim every act in acts[old acts.size..] {

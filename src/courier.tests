@@ -1,15 +1,17 @@
 import ./samples { ann_a, bob_a, small_setup }
 
 fn order_on(turn: Int, steps: List<Step>) -> Order {
-  Order { courier: ann_a, steps, sent: small_setup().home_spot(0, turn) }
+  Order { courier: ann_a, kind: :send, steps, sent: small_setup().home_spot(0, turn) }
 }
+
+fn then_on(turn: Int, steps: List<Step>) -> Order { Order { ..order_on(turn, steps), kind: :then } }
 
 // Runs Ann's courier alone from Earth, and lists what it did on which turn.
 fn diary(orders: [Order]) -> List<Text> {
   setup = small_setup()
   var courier = Courier(ann_a, :earth), mail = Mail(setup.cards), lines = List<Text>()
   for turn in 1..=24 {
-    if courier.listen(orders, setup.sky, turn) is some(order) {
+    for order in courier.listen(orders, setup.sky, turn) {
       lines.push("{turn} heard {order.sent.turn}")
     }
 
@@ -64,4 +66,24 @@ test "a courier remembers a delivery from that very turn, and through any orders
 
 test "a courier ignores another's orders" {
   expect diary([Order { ..order_on(1, [:get(0)]), courier: bob_a }]) == []
+}
+
+test "a then goes after the steps that are left, and repeats none that are done" {
+  lines = diary([order_on(1, [:give(2), :get(0), :give(0)]), then_on(2, [:get(3)])])
+  expect lines == [
+    "1 heard 1", "1 not_aboard", "1 got 0", "1 to mars", "2 on mars", "3 heard 2", "12 gave 0",
+    "12 to saturn", "16 on saturn", "16 got 3",
+  ]
+}
+
+test "a courier with nothing left starts on a then at once, even in flight" {
+  lines = diary([order_on(9, [:fly(:neptune)]), order_on(10, []), then_on(11, [:fly(:earth)])])
+  expect lines[..5] == ["9 heard 9", "9 to neptune", "12 heard 10", "15 heard 11", "15 to earth"]
+  expect not lines.any(line => line.ends_with("on neptune"))
+}
+
+test "a send replaces the steps that were added too" {
+  lines = diary([order_on(1, [:get(0), :give(0)]), then_on(2, [:get(3)]), order_on(4, [:get(2)])])
+  expect lines.filter(line => line.contains("got") or line.contains("gave"))
+    == ["1 got 0", "9 got 2"]
 }

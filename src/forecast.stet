@@ -14,18 +14,19 @@ fn predict(seen: Picture, letter: Letter) -> Forecast {
   id = CourierId { player: seen.player, letter }
   var expected = seen.last_report(id), known = seen.mail(), prospects = List<(Int, Prospect)>()
   for turn in seen.last_sighting(id).turn + 1..=last_turn {
-    if expected.listen(seen.orders, seen.setup.sky, turn) is not none {
+    if not expected.listen(seen.orders, seen.setup.sky, turn).is_empty() {
       prospects.push((turn, :hears_order))
     }
 
     for act in expected.work(edit known, seen.setup, turn) { prospects.push((turn, :does(act))) }
   }
 
-  newest = seen.orders.last_where(order => order.courier == id)
   Forecast {
     prospects,
-    unfinished: expected.steps_left(),
-    has_unheard_order: expected.order != newest,
+    unfinished: expected.steps_left,
+    has_unheard_order: seen.orders.any(
+      order => order.courier == id and order.sent.turn > expected.last_heard
+    ),
   }
 }
 

@@ -362,6 +362,7 @@ pub fn Room.send(edit self, connection: ConnectionId, letter: Letter, steps: [St
       and race.world.orders.last() is some(order)
       and sits_at(self, connection, order.courier.player)
       and order.courier.letter == letter
+      and order.kind is :send
       and order.steps == steps
       and order.sent == race.world.setup.home_spot(order.courier.player, race.world.turn)
       and race.world.orders

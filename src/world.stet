@@ -1,7 +1,7 @@
 // What's really happening in a race. Players are only shown a Picture of it, until it's over.
 import ./courier {
-  Act, Courier, Order, Step, Whereabouts, is_at, is_busy, is_called_for, is_next, is_on_course,
-  on_turn, order_in_force, remembers_truly, to_do,
+  Act, Courier, Order, Step, Whereabouts, arrivals, has_taken, is_at, is_busy, is_called_for,
+  is_next, is_on_course, on_turn, remembers_truly, steps_after,
 }
 import ./mail { Item, Mail, cards_in, carrier, only_moved_on }
 import ./setup { CardId, CourierId, Letter, Setup, last_turn }
@@ -51,7 +51,8 @@ pub fn World.new(take setup: Setup) -> World {
   claim result.mail.items == result.setup.cards.map(card => Item { card, place: :at_office })
   claim result.couriers.size == 3 * result.setup.players.size
   claim every courier in result.couriers {
-    courier.order is none
+    courier.last_heard == 0
+      and courier.steps_left.is_empty()
       and courier.whereabouts == :landed(result.setup.players[courier.id.player].home, 0)
   }
 
@@ -77,11 +78,17 @@ pub fn World.send(edit self, courier: CourierId, take steps: List<Step>) {
   // Sending only starts a signal, from here and now.
   claim self == World { ..old self, orders: @orders }
   claim @orders
-    == (old @orders).filter(order => order.courier != courier or order.sent.turn != @turn)
-      + [Order { courier, steps: old steps, sent: @setup.home_spot(courier.player, @turn) }]
+    == (old @orders).filter(order => order.courier != courier or order.sent.turn != @turn) + [
+      Order {
+        courier,
+        kind: :send,
+        steps: old steps,
+        sent: @setup.home_spot(courier.player, @turn),
+      },
+    ]
 
   @cancel(courier)
-  @orders.push(Order { courier, steps, sent: @setup.home_spot(courier.player, @turn) })
+  @orders.push(Order { courier, kind: :send, steps, sent: @setup.home_spot(courier.player, @turn) })
 }
 
 // Takes back this turn's order. One from an earlier turn has left, and nothing can catch it.
@@ -94,10 +101,13 @@ pub fn World.cancel(edit self, courier: CourierId) {
 }
 
 pub fn World.play_turn(edit self) {
-  // Each courier follows the newest order that has reached it, and never one that's on its way.
+  // Each courier takes the orders that have just reached it, and never one that's on its way. It
+  // then works through its steps from the front.
   claim @couriers.size == old @couriers.size
   claim every i, was in old @couriers {
-    @couriers[i].order == order_in_force(was, @orders, was.whereabouts.spot(@setup.sky, old @turn))
+    arrived = arriving(was, @orders, @setup.sky, old @turn)
+    @couriers[i].last_heard == (arrived.last()?.sent.turn else was.last_heard)
+      and is_rest_of(@couriers[i].steps_left, steps_after(was.steps_left, arrived))
   }
 
   claim @turn == old @turn + 1 and @orders == old @orders and @setup == old @setup
@@ -109,15 +119,15 @@ pub fn World.play_turn(edit self) {
     any was in old @couriers { is_stamped(@events[at], was, @setup.sky, old @turn) }
   }
 
-  // Every courier gets on with its order, and does nothing that its order doesn't call for.
+  // Every courier gets on with its steps, and does nothing that they don't call for.
   claim every courier in @couriers { is_busy(courier, @setup.cards, old @turn) }
   claim every at in old @events.size..@events.size {
-    obeys(@events[at], old @couriers, @couriers, @setup, old @turn)
+    obeys(@events[at], old @couriers, @couriers, @orders, @setup, old @turn)
   }
 
   // No courier makes for a card that it has itself delivered or found gone.
   claim every courier in @couriers {
-    if to_do(courier).first() is some(:get(id)) { not has_learned(@events, courier.id, id) }
+    if courier.steps_left.first() is some(:get(id)) { not has_learned(@events, courier.id, id) }
   }
 
   // A card changes hands only with an event, on the planet of its post office or its recipient.
@@ -132,7 +142,8 @@ pub fn World.play_turn(edit self) {
     invariant every k in served..queue.size { @couriers[queue[k]] == listening.couriers[queue[k]] }
     invariant every k in 0..served {
       moved_on(listening.couriers[queue[k]], @couriers[queue[k]], @setup.sky, @turn)
-        and @couriers[queue[k]].order == listening.couriers[queue[k]].order
+        and @couriers[queue[k]].last_heard == listening.couriers[queue[k]].last_heard
+        and is_rest_of(@couriers[queue[k]].steps_left, listening.couriers[queue[k]].steps_left)
     }
 
     invariant every k in 0..served { is_busy(@couriers[queue[k]], @setup.cards, @turn) }
@@ -141,6 +152,14 @@ pub fn World.play_turn(edit self) {
   }
 
   @turn += 1
+}
+
+spec fn arriving(courier: Courier, orders: [Order], sky: Sky, turn: Int) -> [Order] {
+  arrivals(courier, orders, courier.whereabouts.spot(sky, turn))
+}
+
+spec fn is_rest_of(left: [Step], steps: [Step]) -> Bool {
+  left.size <= steps.size and left == steps[steps.size - left.size..]
 }
 
 spec fn moved_on(was: Courier, now: Courier, sky: Sky, turn: Int) -> Bool {
@@ -153,20 +172,41 @@ spec fn is_stamped(event: Event, courier: Courier, sky: Sky, turn: Int) -> Bool 
     and is_at(courier.whereabouts, sky, event.spot)
 }
 
-spec fn obeys(event: Event, before: [Courier], after: [Courier], setup: Setup, turn: Int) -> Bool {
+spec fn obeys(
+  event: Event,
+  before: [Courier],
+  after: [Courier],
+  orders: [Order],
+  setup: Setup,
+  turn: Int,
+) -> Bool {
   i = position(event.courier)
   i < before.size
     and i < after.size
-    and is_ordered(event.fact, before[i].whereabouts, after[i], setup, turn)
+    and is_ordered(
+      event.fact,
+      arriving(before[i], orders, setup.sky, turn),
+      before[i],
+      after[i],
+      setup,
+      turn,
+    )
 }
 
-spec fn is_ordered(fact: Fact, was: Whereabouts, now: Courier, setup: Setup, turn: Int) -> Bool {
+spec fn is_ordered(
+  fact: Fact,
+  arrived: [Order],
+  was: Courier,
+  now: Courier,
+  setup: Setup,
+  turn: Int,
+) -> Bool {
   match fact {
-    :heard(order) => now.order == order
+    :heard(order) => arrived.has(order)
     :did(act) => is_called_for(
       act,
-      if now.order is some(order) { order.steps } else { [] },
-      on_turn(was, turn),
+      steps_after(was.steps_left, arrived),
+      on_turn(was.whereabouts, turn),
       now.gone,
       setup.cards,
     )
@@ -211,9 +251,7 @@ fn World.hear_orders(edit self) {
   claim self == World { ..old self, couriers: @couriers, events: @events }
   claim @couriers.size == old @couriers.size
   claim every i, was in old @couriers {
-    @couriers[i].whereabouts == was.whereabouts
-      and @couriers[i].order
-        == order_in_force(was, @orders, was.whereabouts.spot(@setup.sky, @turn))
+    has_taken(was, @couriers[i], arriving(was, @orders, @setup.sky, @turn))
   }
 
   claim (old @events).is_prefix_of(@events)
@@ -222,7 +260,7 @@ fn World.hear_orders(edit self) {
     i < @couriers.size
       and is_stamped(@events[at], @couriers[i], @setup.sky, @turn)
       and @events[at].fact is :heard(order)
-      and @couriers[i].order == order
+      and arriving((old @couriers)[i], @orders, @setup.sky, @turn).has(order)
   }
 
   for i in 0..@couriers.size {
@@ -232,10 +270,10 @@ fn World.hear_orders(edit self) {
         and j < @couriers.size
         and is_stamped(@events[at], @couriers[j], @setup.sky, @turn)
         and @events[at].fact is :heard(order)
-        and @couriers[j].order == order
+        and arriving((old @couriers)[j], @orders, @setup.sky, @turn).has(order)
     }
 
-    if @couriers[i].listen(@orders, @setup.sky, @turn) is some(order) {
+    for order in @couriers[i].listen(@orders, @setup.sky, @turn) {
       @events.push(stamp(:heard(order), @couriers[i], @setup.sky, @turn))
     }
   }
@@ -245,7 +283,8 @@ fn World.serve(edit self, i: Size) {
   claim i < @couriers.size and @couriers == (old @couriers).with_item_at(i, @couriers[i])
   claim @turn == old @turn
     and @orders == old @orders
-    and @couriers[i].order == old @couriers[i].order
+    and @couriers[i].last_heard == old @couriers[i].last_heard
+  claim is_rest_of(@couriers[i].steps_left, old @couriers[i].steps_left)
   claim moved_on(old @couriers[i], @couriers[i], @setup.sky, @turn)
   claim (old @events).is_prefix_of(@events)
   claim every at in old @events.size..@events.size {
@@ -256,7 +295,7 @@ fn World.serve(edit self, i: Size) {
   claim tells_of_every_move(@events[old @events.size..], old @mail, @mail, @turn)
   claim every at in old @events.size..@events.size {
     is_in_its_place(@events[at], @setup)
-      and is_ordered(@events[at].fact, old @couriers[i].whereabouts, @couriers[i], @setup, @turn)
+      and is_ordered(@events[at].fact, [], old @couriers[i], @couriers[i], @setup, @turn)
   }
 
   // Sightings and reports are true.

@@ -151,7 +151,7 @@ test "a courier skips the trip for just the cards that it has itself delivered o
         expect is_at_office or learned.has((event.courier, id))
         learned.add((event.courier, id))
       }
-      :reported(courier) => if courier.steps_left().first() is some(:get(id)) {
+      :reported(courier) => if courier.steps_left.first() is some(:get(id)) {
         expect not learned.has((event.courier, id))
       }
       else => {}
