@@ -33,7 +33,7 @@ times. If you're cut off, connect again and type the `rejoin` line that you were
 - A race has 24 turns. A turn ends when everyone has typed `done`, or its time is up.
 - If the time runs out while you're connected and aren't done, and your next `done` on that
   connection comes within 5 seconds, it's refused, since it may have been meant for the old turn. Type
-  it again to end the new one. A late `send` or `cancel` is for the turn that's running.
+  it again to end the new one. A late order or `cancel` is for the turn that's running.
 - You have a home planet and three couriers. Each can carry two cards.
 - Everyone on the list of birthdays has two cards, which start at post offices on other planets.
   Anyone may collect any card. A courier that's early waits for the birthday.
@@ -42,9 +42,15 @@ times. If you're cut off, connect again and type the `rejoin` line that you were
 - On a planet, couriers are served in the order that they landed.
 - News and orders travel 100 a turn, and couriers 60, in a sky that's 600 across. A courier carries
   on with its old order until the new one reaches it, and may then turn around in flight.
+- `send a STEPS` replaces all that a courier has left to do when it arrives, and `then a STEPS` adds
+  its steps after those. A courier with none left starts on them at once, even in flight. Orders that
+  arrive together are taken in the order sent.
+- A courier gets one order a turn, of at most 8 steps, but may have any number of steps waiting. If
+  you've given it an order this turn, `then` lengthens that one, `send` replaces all of it, and
+  `cancel` takes all of it back.
 - A courier remembers, for the whole race, each card that it has itself delivered or found gone. It
-  gives up a `get` for one at once, wherever it is, and takes its next step. So to add an errand, you
-  can type the old steps again. It learns nothing from you, from other couriers or by watching.
+  gives up a `get` for one at once, wherever it is, and takes its next step. It learns nothing from
+  you, from other couriers or by watching.
 - Rivals see where your couriers go and what they carry, once that news reaches them. They don't see
   your orders until the replay.
 

@@ -1,10 +1,8 @@
 // What a player can type.
-import ./courier { Step }
-import ./room { Name }
+import ./courier { Step, max_steps }
+import ./room { Name, Refusal }
 import ./setup { CardId, Letter, last_turn }
 import ./sky { Planet }
-
-const max_steps = 8
 
 type PlayedTurn = Int where 1 <= it <= last_turn
 
@@ -13,6 +11,7 @@ pub type Command =
   | rejoin(room_name: Name, key: Text)
   | start
   | send(Letter, List<Step>)
+  | then(Letter, List<Step>)
   | cancel(Letter)
   | done
   | look
@@ -36,6 +35,8 @@ pub const help_text = """
                        give 7    fly to its recipient, wait for the birthday, and deliver it
                        fly mars  fly to a planet
     send a stop      order it to stay where it is, or where it next lands
+    then a STEPS     order it to take these steps after those that it has left. If you've given it
+                     an order this turn, this lengthens that one, up to 8 steps in all
     cancel a         take back the order that you gave it this turn
     done             end your turn
     look             show the board again, or after the race, the replay
@@ -76,7 +77,8 @@ pub fn parse(line: [u8]) -> Command? fails Mistake {
     ["start"] => :start
     ["send", letter, "stop"] => :send(parse_letter(letter), [])
     ["send", letter, _, ..] => :send(parse_letter(letter), parse_steps(typed[2..]))
-    ["send", ..] => fail Mistake { message: steps_hint }
+    ["then", letter, _, ..] => :then(parse_letter(letter), parse_steps(typed[2..]))
+    ["send" | "then", ..] => fail Mistake { message: steps_hint }
     ["cancel", letter] => :cancel(parse_letter(letter))
     ["done"] => :done
     ["look"] => :look
@@ -116,9 +118,7 @@ fn parse_steps(typed: [Str]) -> List<Step> {
     })
   }
 
-  if steps.size > max_steps {
-    fail Mistake { message: "An order has at most {max_steps} steps." }
-  }
+  if steps.size > max_steps { fail Mistake { message: Refusal.too_many_steps.message } }
 
   steps
 }

@@ -34,3 +34,17 @@ test "a malformed order is refused whole" {
 test "no line makes the parser panic" (line: List<u8>) {
   _ = parse(line) catch _ { none }
 }
+
+test "a then is read as a send is, but can't say stop" {
+  expect parse("Then B get 1 fly Mars") == :then(:b, [:get(0), :fly(:mars)])
+  expect parse("then a stop") fails Mistake { message: steps_hint }
+
+  rest =
+    each("", "a", "d get 1", "d stop", "a get", "a get 0", "a fly pluto", "a{" get 1".repeat(9)}")
+  expect mistake_in("then {rest}") == mistake_in("send {rest}")
+}
+
+fn mistake_in(line: Str) -> Text {
+  _ = parse(line) catch mistake { return mistake.message }
+  panic("the line is a mistake")
+}

@@ -109,6 +109,10 @@ pub fn Ticket.send(self, letter: Letter, steps: [Step]) {
   @act((edit it) => it.send(@connection, letter, steps))
 }
 
+pub fn Ticket.then(self, letter: Letter, steps: [Step]) {
+  @act((edit it) => it.then(@connection, letter, steps))
+}
+
 pub fn Ticket.cancel(self, letter: Letter) { @act((edit it) => it.cancel(@connection, letter)) }
 
 pub fn Ticket.mark_done(self) -> DoneOutcome {

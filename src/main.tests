@@ -143,7 +143,12 @@ test "rivals are told nothing of an order, and hear of its effects later" with s
 fn questions(turn: Int) -> Text {
   var lines: List<Text> = ["look", "cards", "map", "map {turn}", "routes", "start", "join den dan"]
   for card in 1..=3 {
-    lines += ["send a get {card}", "send b give {card}", "send c get {card} give {card}"]
+    lines += [
+      "send a get {card}",
+      "send b give {card}",
+      "send c get {card} give {card}",
+      "then b get {card}",
+    ]
   }
 
   lines += ["send a fly neptune", "cancel a", "cancel b", "cancel c", "cancel c"]
@@ -187,7 +192,7 @@ test "no reply changes until the news of a card's delivery has arrived" with sce
 
 test "no reply changes because a rival has quit, is done, or gave an order that moves nothing"
     with scenarios {
-  secret = each("quit", "done", "send a give 2", "send a get 2\ncancel a")
+  secret = each("quit", "done", "send a give 2", "then a give 2", "send a get 2\ncancel a")
   expect first_noticed([], (2, secret), 24) is none
 }
 
@@ -216,24 +221,24 @@ test "each courier keeps its own order" with scenarios {
   })
 }
 
-// `forecast` is the reply to the last order, and `replay` is Ann's.
-data Played { forecast: Text, replay: Text }
+// `replies` has one for each line that was typed, and `replay` is Ann's.
+data Played { replies: List<Text>, replay: Text }
 
 // Plays a whole race, in which these players type these orders on these turns.
 fn play_race(orders: [(Int, Text, Text)]) -> Played {
-  var forecast = "", replay = ""
+  var replies = List<Text>(), replay = ""
   with_server(() => {
     start_race()
     for turn in 1..=24 {
       for (when, name, line) in orders {
-        if when == turn { forecast = send(name, line) }
+        if when == turn { replies.push(without_columns(send(name, line))) }
       }
 
       replay = end_turn()[0]
     }
   })
 
-  Played { forecast: without_columns(forecast), replay: without_columns(replay) }
+  Played { replies, replay: without_columns(replay) }
 }
 
 fn without_columns(text: Str) -> Text {
@@ -254,7 +259,7 @@ fn Played.deeds_of(self, courier: Str) -> List<Text> {
 test "a courier doesn't fly back for a card that it has delivered" with scenarios {
   played =
     play_race([(1, "cat", "send a get 2 give 2"), (5, "cat", "send a get 2 give 2 get 7 give 7")])
-  expect played.forecast.lines()[2..] == [
+  expect played.replies[1].lines()[2..] == [
     "turn 4 lands on Neptune",
     "turn 7 delivers card 2 (on the day)",
     "turn 8 hears your order, can't get 2 (the card has gone), can't give 2 (the card isn't aboard), collects card 7",
@@ -269,7 +274,7 @@ test "a courier doesn't turn around for a card that it has found gone" with scen
     (1, "bob", "send a get 2 get 6 give 6"),
     (4, "bob", "send a get 2 get 6 give 6 get 12 give 12"),
   ])
-  expect played.forecast.lines()[2..] == [
+  expect played.replies[2].lines()[2..] == [
     "turn 3 lands on Mars, can't get 2 (the card has gone)",
     "turn 6 hears your order, can't get 2 (the card has gone)",
     "turn 9 lands on Jupiter, collects card 6",
@@ -316,6 +321,106 @@ test "a courier goes back for a card that it had no space for" with scenarios {
     "20 delivered card 20 for Greta: first, 1 turn late, +5",
   ]
   expect played.replay.contains("\ncat of Mars 25\n")
+}
+
+test "a then adds an errand, and is secret until the replay" with scenarios {
+  played = play_race([(1, "cat", "send a get 2 give 2"), (5, "cat", "then a get 7 give 7")])
+  expect played.replies[1] == """
+    Order for a: then get 7 give 7
+    Courier a, if nobody beats it to a card
+    turn 4 lands on Neptune
+    turn 7 delivers card 2 (on the day)
+    turn 8 hears your order, collects card 7
+    turn 11 lands on Saturn, delivers card 7 (on the day)
+    """
+  expect played.replay.contains("\nTurn 5\nsecret order for cat/a: then get 7 give 7\n")
+  expect played.replay.contains("\ncat of Mars 30\n")
+}
+
+// The orders of turns 9 and 10 both reach the courier on turn 11.
+fn play_orders_that_arrive_together(first: Text, second: Text) -> Played {
+  play_race([(1, "cat", "send a fly neptune fly mars"), (9, "cat", first), (10, "cat", second)])
+}
+
+test "orders that arrive together are each heard, in the order sent" with scenarios {
+  played = play_orders_that_arrive_together("then a get 14", "then a give 14")
+  expect played.replies[2].lines()[2..].last_items(3) == [
+    "turn 11 hears your order",
+    "turn 12 lands on Mars, collects card 14",
+    "turn 17 lands on Earth, delivers card 14 (2 turns late)",
+  ]
+  deeds = played.deeds_of("cat/a").last_items(7)
+  expect deeds[..3]
+    == ["11 heard the order of turn 9", "11 heard the order of turn 10", "12 landed on Mars"]
+  expect deeds[3].starts_with("12 collected card 14 ")
+  expect deeds[6].starts_with("17 delivered card 14 ") and deeds[6].ends_with("+5")
+}
+
+test "an order isn't heard if a send that arrives with it replaces it" with scenarios {
+  played = play_orders_that_arrive_together("then a get 14", "send a get 20 give 20")
+  expect played.deeds_of("cat/a").filter(deed => deed.contains("heard"))
+    == ["1 heard the order of turn 1", "11 heard the order of turn 10"]
+  expect not played.replay.contains("card 14")
+  expect played.replay.contains("\ncat of Mars 10\n")
+}
+
+test "a then adds to a send that arrives with it" with scenarios {
+  played = play_orders_that_arrive_together("send a get 20", "then a give 20")
+  expect played.deeds_of("cat/a").filter(deed => deed.starts_with("11 heard"))
+    == ["11 heard the order of turn 9", "11 heard the order of turn 10"]
+  expect played.replay.contains("\ncat of Mars 10\n")
+}
+
+test "a then lengthens this turn's order up to 8 steps, and cancel takes it back" with scenarios {
+  played = play_race([
+    (1, "cat", "send a get 2 give 2"),
+    (1, "cat", "then a get 7 give 7 get 11 give 11"),
+    (1, "cat", "then a get 26 give 26 fly mars"),
+    (1, "cat", "then a fly mars"),
+    (2, "cat", "then a get 26 give 26"),
+    (2, "cat", "cancel a"),
+  ])
+  six_steps = "Order for a: get 2 give 2 get 7 give 7 get 11 give 11"
+  expect played.replies[1].lines()[0] == six_steps
+  expect played.replies[2] == "An order has at most 8 steps."
+  expect played.replies[3].lines()[0] == "{six_steps} fly mars"
+  expect played.replies[4].lines().last_items(2) == [
+    "turn 17 lands on Mars, delivers card 11 (3 turns late), collects card 26",
+    "never the race ends before it can give 26",
+  ]
+  expect not played.replay.contains("card 26")
+  expect played.replay.contains("\ncat of Mars 35\n")
+}
+
+test "a lengthened order keeps its kind, until a send or a cancel" with scenarios {
+  with_server(() => {
+    start_race()
+    (earlier, whole) = each(
+      ("then a get 2", "then get 2 fly mars"),
+      ("send a stop", "fly mars"),
+      ("then a get 2\nsend a get 14", "get 14 fly mars"),
+      ("send a get 2\nthen a give 2\ncancel a", "then fly mars"),
+      ("send b get 2\nthen a get 27", "then fly mars"),
+      ("done\nsend a{" get 2".repeat(7)}", "{"get 2 ".repeat(7)}fly mars"),
+    )
+    _ = send("cat", earlier)
+    expect send("cat", "then a fly mars").lines()[0] == "Order for a: {whole}"
+  })
+}
+
+test "a then is refused as a send is" with scenarios {
+  with_server(() => {
+    expect send("ann", "then a get 2").ends_with("First take a seat: join ROOM NAME\n")
+    _ = send("dan", "join attic dan")
+    expect send("dan", "then a get 2") == "The race hasn't started yet.\n"
+    for name in friends { _ = send(name, "join den {name}") }
+    _ = send("ann", "start")
+    expect send("ann", "then a get 27") == "There's no card with that number.\n"
+    _ = send("ann", "send a{" get 2".repeat(8)}")
+    expect send("ann", "then a get 27") == "An order has at most 8 steps.\n"
+    for _ in 1..=24 { _ = end_turn() }
+    expect send("ann", "then a get 2") == "The race is over.\n"
+  })
 }
 
 test "a turn ends on time without a quiet player, and their orders are still sent" with scenarios {

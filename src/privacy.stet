@@ -5,6 +5,7 @@ part of room
 pub type Request =
   | start(seed: u64, Duration)
   | send(Letter, List<Step>)
+  | then(Letter, List<Step>)
   | cancel(Letter)
   | done
   | view
@@ -21,6 +22,7 @@ fn answer_to(
     match request {
       :start(seed, turn_time) => it.start(connection, seed, turn_time, now)
       :send(letter, steps) => it.send(connection, letter, steps)
+      :then(letter, steps) => it.then(connection, letter, steps)
       :cancel(letter) => it.cancel(connection, letter)
       :done => if it.mark_done(connection, now) is :late(turn) { return :late(turn) }
       :view => _ = it.view(connection)

@@ -23,7 +23,7 @@ fn turn_rows(race: World, viewer: PlayerId, turn: Int) -> List<List<Text>> {
     learned = if order.courier.player == viewer { "turn {turn}" } else { "secret" }
     rows.push([
       learned,
-      "order for {courier_name(race.setup, order.courier)}: {words.steps(order.steps)}",
+      "order for {courier_name(race.setup, order.courier)}: {words.order(order)}",
     ])
   }
 

@@ -2,7 +2,7 @@
 part privacy
 
 import sha256
-import ./courier { Order, Step }
+import ./courier { Order, Step, max_steps, order_of_turn }
 import ./mail { only_moved_on }
 import ./picture { Picture }
 import ./setup { CourierId, Letter, PlayerId, Setup, last_turn, max_players, min_players }
@@ -30,6 +30,7 @@ pub table Refusal | message: Str {
   started         | "The race in that room has already started."
   over            | "The race is over."
   no_such_card    | "There's no card with that number."
+  too_many_steps  | "An order has at most {max_steps} steps."
   no_order        | "You haven't given that courier an order this turn. Earlier ones can't be called back."
 }
 
@@ -76,8 +77,9 @@ pub type Room { seats: List<Seat> = [], race: Race? = none }
   claim every pub method except [join, rejoin, leave, mark_done, watch_clock] {
     @seats == old @seats and if old @race is not none { is_same_turn(old self, self) }
   }
-  // Orders change only by `send` and `cancel`, so the couriers of a player who leaves carry on.
-  claim every pub method except [send, cancel] { orders_in(self) == orders_in(old self) }
+  // Orders change only by `send`, `then` and `cancel`, so the couriers of a player who leaves carry
+  // on.
+  claim every pub method except [send, then, cancel] { orders_in(self) == orders_in(old self) }
   // Not even those can touch an order that left on an earlier turn.
   claim every pub method {
     every order: Order {
@@ -371,10 +373,64 @@ pub fn Room.send(edit self, connection: ConnectionId, letter: Letter, steps: [St
           + [order]
   }
 
-  cards = @running_race().setup.cards.size
-  if steps.any(step => step is :get(id) | :give(id) and id >= cards) { fail Refusal.no_such_card }
+  check_cards(@running_race(), steps)
   courier = CourierId { player: @player_at(connection), letter }
   @edit_race((edit race) => race.send(courier, copy steps))
+}
+
+pub fn Room.then(edit self, connection: ConnectionId, letter: Letter, steps: [Step]) {
+  claim only_own_orders_changed(old self, self, connection)
+  claim if fails { self == old self }
+
+  // Any steps that name real cards are accepted, unless they'd take this turn's order over 8.
+  spec earlier = given_this_turn(old self, connection, letter)
+  claim succeeds
+    == (old @race is some(was)
+      and was.world.turn <= last_turn
+      and is_seated(old self, connection)
+      and (earlier?.steps.size else 0) + steps.size <= 8
+      and every step in steps {
+        if step is :get(id) | :give(id) { id < was.world.setup.cards.size }
+      })
+
+  // They go on the end of this turn's order, which stays the kind that it was.
+  claim if succeeds {
+    @race is some(race)
+      and race.world.orders.last() is some(order)
+      and sits_at(self, connection, order.courier.player)
+      and order.courier.letter == letter
+      and order.kind == (earlier?.kind else :then)
+      and order.steps == (earlier?.steps else []) + steps
+      and order.sent == race.world.setup.home_spot(order.courier.player, race.world.turn)
+      and race.world.orders
+        == orders_in(old self)
+            .filter(other => other.courier != order.courier or other.sent.turn != race.world.turn)
+          + [order]
+  }
+
+  running = @running_race()
+  courier = CourierId { player: @player_at(connection), letter }
+  check_space(running, courier, steps.size)
+  check_cards(running, steps)
+  @edit_race((edit race) => race.then(courier, steps))
+}
+
+spec fn given_this_turn(it: Room, connection: ConnectionId, letter: Letter) -> Order? {
+  (race, player) = (try it.race, try it.seat_of(connection))
+  race.world.orders.last_where(
+    order => order.courier == CourierId { player, letter } and order.sent.turn == race.world.turn
+  )
+}
+
+fn check_cards(race: World, steps: [Step]) {
+  cards = race.setup.cards.size
+  if steps.any(step => step is :get(id) | :give(id) and id >= cards) { fail Refusal.no_such_card }
+}
+
+// Fails unless the courier's order of this turn has space for more steps.
+fn check_space(race: World, courier: CourierId, more_steps: Size) {
+  given = order_of_turn(race.orders, courier, race.turn)?.steps.size else 0
+  if given + more_steps > max_steps { fail Refusal.too_many_steps }
 }
 
 pub fn Room.cancel(edit self, connection: ConnectionId, letter: Letter) {

@@ -1,4 +1,5 @@
 // What a player is shown during a race. It's drawn from their Picture alone.
+import ./courier { order_of_turn }
 import ./forecast
 import ./mail { Mail }
 import ./picture { Picture }
@@ -28,7 +29,16 @@ pub fn board(seen: Picture, last_seen: Int) -> Text {
   lines.join("\n")
 }
 
-pub fn outlook(seen: Picture, letter: Letter) -> List<Text> {
+// The reply to an order that has just been given to a courier, or lengthened.
+pub fn receipt(seen: Picture, letter: Letter) -> Text {
+  order = order_of_turn(seen.orders, CourierId { player: seen.player, letter }, seen.turn())
+    else panic("the order was accepted")
+  var lines: List<Text> = ["Order for {letter.name}: {words.order(order)}"]
+  lines += outlook(seen, letter)
+  lines.join("\n")
+}
+
+fn outlook(seen: Picture, letter: Letter) -> List<Text> {
   section("Courier {letter.name}, if nobody beats it to a card", forecast.rows(seen, letter))
 }
 

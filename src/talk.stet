@@ -9,8 +9,7 @@ import ./hub { Ticket }
 import ./replay
 import ./room { House, Progress, Refusal }
 import ./screen
-import ./setup { last_turn }
-import ./words
+import ./setup { Letter, last_turn }
 
 const max_line_size = 256
 
@@ -133,13 +132,8 @@ fn run(ticket: Ticket, typed: Command, house: House) -> Text fails Refusal {
       ticket.start(house)
       "And they're off!"
     }
-    :send(letter, steps) => {
-      ticket.send(letter, steps)
-      :racing(seen, _) = ticket.view() else panic("nothing waits after the order is accepted")
-      var lines: List<Text> = ["Order for {letter.name}: {words.steps(steps)}"]
-      lines += screen.outlook(seen, letter)
-      lines.join("\n")
-    }
+    :send(letter, steps) => give_order(ticket, letter, () => ticket.send(letter, steps))
+    :then(letter, steps) => give_order(ticket, letter, () => ticket.then(letter, steps))
     :cancel(letter) => {
       ticket.cancel(letter)
       "This turn's order for {letter.name} won't be sent."
@@ -173,6 +167,12 @@ fn run(ticket: Ticket, typed: Command, house: House) -> Text fails Refusal {
       goodbye
     }
   }
+}
+
+fn give_order(ticket: Ticket, letter: Letter, give: fn() fails Refusal) -> Text {
+  give()
+  :racing(seen, _) = ticket.view() else panic("nothing waits after the order is accepted")
+  screen.receipt(seen, letter)
 }
 
 pub fn send_goodbye(socket: net.Conn, reason: listener.EndReason) {

@@ -1,6 +1,6 @@
 // How couriers, cards, orders and events are put into words.
 import unicode
-import ./courier { Act, Step, Whereabouts }
+import ./courier { Act, Order, Step, Whereabouts }
 import ./mail { Mail, Setback }
 import ./setup { CardId, CourierId, Setup }
 
@@ -24,6 +24,13 @@ pub fn steps(list: [Step]) -> Text {
       :give(id) => "give {card_number(id)}"
     })
     .join(" ")
+}
+
+pub fn order(given: Order) -> Text {
+  match given.kind {
+    :send => steps(given.steps)
+    :then => "then {steps(given.steps)}"
+  }
 }
 
 pub fn whereabouts(place: Whereabouts) -> Text {

@@ -1,7 +1,7 @@
 // What's really happening in a race. Players are only shown a Picture of it, until it's over.
 import ./courier {
-  Act, Courier, Order, Step, Whereabouts, arrivals, has_taken, is_at, is_busy, is_called_for,
-  is_next, is_on_course, on_turn, remembers_truly, steps_after,
+  Act, Courier, Order, Step, Whereabouts, add_steps, arrivals, has_taken, is_at, is_busy,
+  is_called_for, is_next, is_on_course, on_turn, remembers_truly, steps_after,
 }
 import ./mail { Item, Mail, cards_in, carrier, only_moved_on }
 import ./setup { CardId, CourierId, Letter, Setup, last_turn }
@@ -89,6 +89,13 @@ pub fn World.send(edit self, courier: CourierId, take steps: List<Step>) {
 
   @cancel(courier)
   @orders.push(Order { courier, kind: :send, steps, sent: @setup.home_spot(courier.player, @turn) })
+}
+
+// Sends a `then` from its player's home, or lengthens the order given to that courier this turn.
+pub fn World.then(edit self, courier: CourierId, steps: [Step]) {
+  claim self == World { ..old self, orders: @orders }
+
+  add_steps(edit @orders, courier, steps, @setup.home_spot(courier.player, @turn))
 }
 
 // Takes back this turn's order. One from an earlier turn has left, and nothing can catch it.
