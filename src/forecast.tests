@@ -55,10 +55,17 @@ test "a courier with no competition does just what was forecast" (
 
   seen = Picture.of(race, 0)
   play_until(edit race, last_turn + 1)
-  later = race.events.filter(event => event.spot.turn > seen.last_sighting(ann_a).turn)
-  expect predict(seen, :a).prospects == later.filter_map(event => match event.fact {
-    :heard(_) => (event.spot.turn, Prospect.hears_order)
-    :did(act) => (event.spot.turn, Prospect.does(act))
-    else => none
-  })
+  expect predict(seen, :a).prospects == what_happened(race, seen, ann_a)
+}
+
+// What a courier really did after its last report. It hears a turn's orders all at once.
+fn what_happened(race: World, seen: Picture, id: CourierId) -> List<(Int, Prospect)> {
+  reported = seen.last_sighting(id).turn
+  var result = List<(Int, Prospect)>()
+  for event in race.events.filter(event => event.courier == id and event.spot.turn > reported) {
+    if event.fact is :heard(_) { result.push_unique((event.spot.turn, :hears_order)) }
+    if event.fact is :did(act) { result.push((event.spot.turn, :does(act))) }
+  }
+
+  result
 }

@@ -64,5 +64,7 @@ test "news is never taken back, and in the end everyone knows the truth" (
 
   // With no more orders, the couriers finish their errands, and the news crosses the sky.
   play_until(edit race, 75)
+  while race.couriers.any(courier => not courier.steps_left.is_empty()) { race.play_turn() }
+  play_until(edit race, race.turn + 7)
   for player in 0..3 { expect Picture.of(race, player).mail() == race.mail }
 }

@@ -1,6 +1,7 @@
 // A small race that's easy to follow by hand, for other modules' tests.
-import ./courier { Step }
-import ./setup { Birthday, Card, CourierId, Letter, Player, Setup }
+import random { Rng }
+import ./courier { OrderKind, Step }
+import ./setup { Birthday, Card, CardId, CourierId, Letter, Player, Setup }
 import ./sky { Planet, Sky }
 import ./world { World }
 
@@ -40,13 +41,26 @@ type SmallPlayer = Int where 0 <= it < 3
 pub type PlayedTurn = Int where 1 <= it <= 24
 
 // An order for a test to generate.
-pub data Move { turn: PlayedTurn, player: SmallPlayer, letter: Letter, errands: [Errand; 2] }
+pub data Move {
+  turn: PlayedTurn,
+  player: SmallPlayer,
+  letter: Letter,
+  kind: OrderKind,
+  errands: [Errand; 2],
+}
 
 // Sends the moves that are for this turn.
 pub fn send_moves(edit race: World, moves: [Move]) {
   for move in moves.filter(move => move.turn == race.turn) {
     steps = move.errands.flat_map(errand => steps_for(errand))
-    race.send(CourierId { player: move.player, letter: move.letter }, steps)
+    give_order(edit race, CourierId { player: move.player, letter: move.letter }, move.kind, steps)
+  }
+}
+
+pub fn give_order(edit race: World, courier: CourierId, kind: OrderKind, steps: [Step]) {
+  match kind {
+    :send => race.send(courier, copy steps)
+    :then => race.then(courier, steps)
   }
 }
 
@@ -60,3 +74,28 @@ fn steps_for(errand: Errand) -> List<Step> {
 }
 
 pub fn small_race(sky: Sky) -> World { World(Setup { ..small_setup(), sky }) }
+
+pub type PlayerCount = Int where 3 <= it <= 6
+
+// A race as it's really dealt.
+pub fn full_setup(players: PlayerCount, seed: u64) -> Setup {
+  Setup.random(List.filled_by(players, i => "player{i}"), seed)
+}
+
+pub fn random_kind(edit rng: Rng) -> OrderKind {
+  if rng.chance(0.5) { :send } else { :then }
+}
+
+pub fn random_steps(edit rng: Rng, setup: Setup) -> List<Step> {
+  var steps = List<Step>()
+  for _ in 0..rng.below(5) {
+    id = CardId(rng.below(setup.cards.size))
+    steps += match rng.below(6) {
+      0 => [:fly(Planet.all[rng.below(Planet.all.size)])]
+      1 => [:give(id)]
+      else => [:get(id), :give(id)]
+    }
+  }
+
+  steps
+}

@@ -1,9 +1,10 @@
-import random { Rng }
+import random
 import ./chart
-import ./courier { Step }
 import ./replay
-import ./samples { PlayedTurn, ann_a, bob_a, play_until, small_setup }
-import ./sky { Planet }
+import ./samples {
+  PlayedTurn, PlayerCount, ann_a, bob_a, full_setup, give_order, play_until, random_kind,
+  random_steps, small_setup,
+}
 import ./world { World }
 
 // Ann delivers to Ada on the day. Bob collects Ada's other card on turn 10.
@@ -63,22 +64,6 @@ test "the full list of cards keeps those that are out of reach" {
     == "  turn 12  Ada on Mars      card 1 delivered   card 2 with bob/a"
 }
 
-type PlayerCount = Int where 3 <= it <= 6
-
-fn random_steps(edit rng: Rng, setup: Setup) -> List<Step> {
-  var steps = List<Step>()
-  for _ in 0..rng.below(5) {
-    id = CardId(rng.below(setup.cards.size))
-    steps += match rng.below(6) {
-      0 => [:fly(Planet.all[rng.below(Planet.all.size)])]
-      1 => [:give(id)]
-      else => [:get(id), :give(id)]
-    }
-  }
-
-  steps
-}
-
 fn all_screens(seen: Picture) -> Text {
   board(seen, seen.turn() - 1) + all_cards(seen.setup, seen.mail()) + chart.as_seen(seen)
 }
@@ -89,18 +74,21 @@ test "in a full race, no screen panics or shows an order's effects before its si
   players: PlayerCount,
   secret_turn: PlayedTurn,
 ) {
-  setup = Setup.random(List.filled_by(players, i => "player{i}"), seed)
+  setup = full_setup(players, seed)
   sent = setup.home_spot(0, secret_turn).point
   var rng = random.new(seed), plain = World(setup), changed = World(setup)
   while not plain.is_over() {
     for id in plain.couriers.map(courier => courier.id) {
       if not rng.chance(0.2) { continue }
-      steps = random_steps(edit rng, setup)
-      plain.send(id, steps)
-      changed.send(id, steps)
+      (kind, steps) = (random_kind(edit rng), random_steps(edit rng, setup))
+      give_order(edit plain, id, kind, steps)
+      give_order(edit changed, id, kind, steps)
     }
 
-    if plain.turn == secret_turn { changed.send(ann_a, random_steps(edit rng, setup)) }
+    if plain.turn == secret_turn {
+      give_order(edit changed, ann_a, random_kind(edit rng), random_steps(edit rng, setup))
+    }
+
     for rival in 1..players {
       here = setup.home_spot(rival, plain.turn).point
       distance = F64(here.x - sent.x).hypot(F64(here.y - sent.y))

@@ -1,5 +1,8 @@
 import random { Rng }
-import ./samples { Move, ann_a, bob_a, cat_a, play_until, send_moves, small_race, small_setup }
+import ./samples {
+  Move, ann_a, bob_a, cat_a, full_setup, play_until, random_steps, send_moves, small_race,
+  small_setup,
+}
 import ./setup { CardId }
 import ./sky { Sky, reaches }
 
@@ -156,5 +159,55 @@ test "a courier skips the trip for just the cards that it has itself delivered o
       }
       else => {}
     }
+  }
+}
+
+// The step that an act finishes, if it says.
+fn step_of(fact: Fact) -> Step? {
+  match fact {
+    :did(:collected(id)) => :get(id)
+    :did(:delivered(id)) => :give(id)
+    :did(:gave_up(step, _)) => step
+    else => none
+  }
+}
+
+// The model has a list of orders on their way, and doesn't suppose that they arrive in order.
+test "a courier takes each step once and in order, from when its order arrives" (seed: u64) {
+  var race = World(full_setup(3, seed)), rng = random.new(seed)
+  var on_their_way = List<Order>(), to_do = List<Step>()
+  while not race.is_over() {
+    if rng.chance(0.7) {
+      steps = random_steps(edit rng, race.setup)
+      if rng.chance(0.2) { race.send(ann_a, steps) } else { race.then(ann_a, steps) }
+      on_their_way.extend(race.orders.last_items(1))
+    }
+
+    here = race.couriers[0].whereabouts.spot(race.setup.sky, race.turn)
+    arrived = on_their_way.filter(order => reaches(order.sent, here))
+    expect arrived == on_their_way[..arrived.size]
+    on_their_way.remove_range(0, arrived.size)
+    for order in arrived {
+      to_do = if order.kind is :send { order.steps } else { to_do + order.steps }
+    }
+
+    (earlier, bag) = (race.events.size, race.mail.bag(ann_a))
+    race.play_turn()
+    facts = race.events[earlier..].map(event => event.fact)
+    last_send = arrived.find_last_where(order => order.kind is :send) else 0
+    expect facts.filter(fact => fact is :heard(_))
+      == arrived[last_send..].map(order => Fact.heard(order))
+
+    // Only a flight, or a `get` for a card that's aboard, ends without a word.
+    var told = facts.filter_map(step_of), aboard = Set.of(bag)
+    for _ in race.couriers[0].steps_left.size..to_do.size {
+      step = to_do.remove(0)
+      if step is :fly(_) or (step is :get(id) and aboard.has(id)) { continue }
+      expect told.remove(0) == step
+      if step is :get(id) and facts.has(:did(:collected(id))) { aboard.add(id) }
+      if step is :give(id) { aboard.swap_remove(id) }
+    }
+
+    expect told.is_empty() and race.couriers[0].steps_left == to_do
   }
 }
