@@ -48,6 +48,8 @@ times. If you're cut off, connect again and type the `rejoin` line that you were
 - A courier gets one order a turn, of at most 8 steps, but may have any number of steps waiting. If
   you've given it an order this turn, `then` lengthens that one, `send` replaces all of it, and
   `cancel` takes all of it back.
+- A forecast plays your three couriers together, each from its last report, and leaves rivals out. The
+  reply to an order has that courier's forecast, and then any other that the order changes.
 - A courier remembers, for the whole race, each card that it has itself delivered or found gone. It
   gives up a `get` for one at once, wherever it is, and takes its next step. It learns nothing from
   you, from other couriers or by watching.

@@ -114,6 +114,24 @@ pub fn Whereabouts.arrival(self) -> Int {
   }
 }
 
+// The order in which couriers are served: whoever landed first goes first. Among those that landed
+// together, the right of way passes to the next player each turn.
+pub fn serving_order(couriers: [Courier], setup: Setup) -> List<Size> {
+  claim result.size == couriers.size and every i in result { i < couriers.size }
+  claim every i in 0..couriers.size { result.has(i) }
+  claim every k in 0..result.size {
+    every j in 0..k { result[j] != result[k] }
+  }
+
+  var queue = List.filled_by(couriers.size, i => Size(i))
+  queue.sort_by(i => {
+    arrival = couriers[i].whereabouts.arrival()
+    (arrival, (couriers[i].id.player - arrival).floor_mod(setup.players.size))
+  })
+
+  queue
+}
+
 // The courier's own orders that have got as far as `here`, and are newer than any that it has
 // heard.
 pub spec fn arrivals(courier: Courier, orders: [Order], here: Spot) -> [Order] {

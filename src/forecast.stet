@@ -1,48 +1,58 @@
-// What one of a player's couriers will do, if no rival has got in its way. It runs the real
-// courier's rules on the player's Picture, so it can't give away anything that they haven't heard.
-import ./courier { Act, Step }
+// What a player's couriers will do, if no rival has got in their way. It runs the real couriers'
+// rules on the player's Picture, so it can't give away anything that they haven't heard.
+import ./courier { Act, Step, serving_order }
 import ./picture { Picture }
 import ./setup { CourierId, Letter, Setup, last_turn }
 import ./words { card_number }
 
 type Prospect = hears_order | does(Act)
 
-data Forecast { prospects: List<(Int, Prospect)>, unfinished: List<Step>, has_unheard_order: Bool }
+data Trip { prospects: List<(Int, Prospect)>, unfinished: List<Step>, has_unheard_order: Bool }
 
-// It starts from the courier's last report, so the first turns may already be past.
-fn predict(seen: Picture, letter: Letter) -> Forecast {
-  id = CourierId { player: seen.player, letter }
-  var expected = seen.last_report(id), known = seen.mail(), prospects = List<(Int, Prospect)>()
-  for turn in seen.last_sighting(id).turn + 1..=last_turn {
-    if not expected.listen(seen.orders, seen.setup.sky, turn).is_empty() {
-      prospects.push((turn, :hears_order))
+// The trips are in letter order.
+pub type Forecast { trips: List<Trip> }
+
+// Each courier joins in after its own last report, so the first turns may already be past.
+pub fn Forecast.of(seen: Picture) -> Forecast {
+  ids = Letter.all.map(letter => CourierId { player: seen.player, letter })
+  reported_on = ids.map(id => seen.last_sighting(id).turn)
+  var couriers = ids.map(id => seen.last_report(id)), mail = seen.mail()
+  var prospects = List.filled(ids.size, List<(Int, Prospect)>())
+  for turn in 1..=last_turn {
+    for i in serving_order(couriers, seen.setup) {
+      if turn <= reported_on[i] { continue }
+      heard = couriers[i].listen(seen.orders, seen.setup.sky, turn)
+      if not heard.is_empty() { prospects[i].push((turn, :hears_order)) }
+      for act in couriers[i].work(edit mail, seen.setup, turn) {
+        prospects[i].push((turn, :does(act)))
+      }
     }
-
-    for act in expected.work(edit known, seen.setup, turn) { prospects.push((turn, :does(act))) }
   }
 
-  Forecast {
-    prospects,
-    unfinished: expected.steps_left,
+  trips = List.filled_by(ids.size, i => Trip {
+    prospects: prospects[i],
+    unfinished: couriers[i].steps_left,
     has_unheard_order: seen.orders.any(
-      order => order.courier == id and order.sent.turn > expected.last_heard
+      order => order.courier == ids[i] and order.sent.turn > couriers[i].last_heard
     ),
-  }
+  })
+
+  Forecast { trips }
 }
 
-// Has a row for each turn on which something should happen.
-pub fn rows(seen: Picture, letter: Letter) -> List<List<Text>> {
-  forecast = predict(seen, letter)
+// Has a row for each turn on which something should happen to the courier.
+pub fn Forecast.rows(self, setup: Setup, letter: Letter) -> List<List<Text>> {
+  trip = @trips[Int(letter)]
   var result = List<List<Text>>()
-  for same_turn in forecast.prospects.chunks_by(((turn, _)) => turn) {
-    phrases = same_turn.filter_map(((turn, prospect)) => phrase(seen.setup, turn, prospect))
+  for same_turn in trip.prospects.chunks_by(((turn, _)) => turn) {
+    phrases = same_turn.filter_map(((turn, prospect)) => phrase(setup, turn, prospect))
     if not phrases.is_empty() { result.push(["turn {same_turn[0].0}", phrases.join(", ")]) }
   }
 
-  if forecast.has_unheard_order {
+  if trip.has_unheard_order {
     result.push(["never", "the race ends before your order reaches it"])
-  } else if not forecast.unfinished.is_empty() {
-    result.push(["never", "the race ends before it can {words.steps(forecast.unfinished)}"])
+  } else if not trip.unfinished.is_empty() {
+    result.push(["never", "the race ends before it can {words.steps(trip.unfinished)}"])
   }
 
   result

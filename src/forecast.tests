@@ -1,8 +1,13 @@
-import ./samples { Move, PlayedTurn, ann_a, bob_a, play_until, send_moves, small_race, small_setup }
+import ./samples {
+  Move, PlayedTurn, PlayerCount, ann_a, bob_a, full_setup, play_until, random_race, send_moves,
+  small_race, small_setup,
+}
 import ./sky { Sky }
 import ./world { World }
 
-fn lines(race: World) -> List<Text> { rows(Picture.of(race, 0), :a).map(row => row.join(": ")) }
+fn lines(race: World, letter: Letter = :a) -> List<Text> {
+  Forecast.of(Picture.of(race, 0)).rows(race.setup, letter).map(row => row.join(": "))
+}
 
 test "a forecast says when each step should happen" {
   var race = World(small_setup())
@@ -28,6 +33,18 @@ test "a forecast counts on a card until the news comes that it has gone" {
   expect lines(race).last()?.ends_with("can't get 2 (the card has gone)") == true
 }
 
+test "of two couriers sent for one card, the one that landed first is forecast to get it" {
+  var race = World(small_setup())
+  race.send(CourierId { player: 0, letter: :b }, [:fly(:saturn)])
+  race.play_turn()
+  race.send(ann_a, [:fly(:saturn)])
+  play_until(edit race, 12)
+  race.send(ann_a, [:get(3)])
+  race.send(CourierId { player: 0, letter: :b }, [:get(3)])
+  expect lines(race, :a) == ["turn 16: hears your order, can't get 4 (the card has gone)"]
+  expect lines(race, :b) == ["turn 16: hears your order, collects card 4"]
+}
+
 test "a forecast warns of what there's no time for" {
   var race = World(small_setup())
   race.send(ann_a, [:fly(:neptune)])
@@ -36,16 +53,15 @@ test "a forecast warns of what there's no time for" {
   expect lines(race) == ["never: the race ends before your order reaches it"]
 
   race.send(CourierId { player: 0, letter: :b }, [:get(3), :give(3)])
-  expect rows(Picture.of(race, 0), :b).last()
-    == ["never", "the race ends before it can get 4 give 4"]
+  expect lines(race, :b).last() == "never: the race ends before it can get 4 give 4"
 }
 
-test "a courier with no competition does just what was forecast" (
+test "couriers with no rivals do just what was forecast" (
   sky: Sky,
   moves: List<Move>,
   asked: PlayedTurn,
 ) {
-  own = moves.map(move => Move { ..move, player: 0, letter: :a })
+  own = moves.map(move => Move { ..move, player: 0 })
   var race = small_race(sky)
   loop {
     send_moves(edit race, own)
@@ -53,9 +69,25 @@ test "a courier with no competition does just what was forecast" (
     race.play_turn()
   }
 
+  expect_forecast_to_come_true(race)
+}
+
+test "a forecast comes true in a full race, if the rivals keep out of the way" (
+  seed: u64,
+  players: PlayerCount,
+  asked: PlayedTurn,
+) {
+  expect_forecast_to_come_true(random_race(full_setup(players, seed), seed, asked))
+}
+
+fn expect_forecast_to_come_true(take race: World) {
   seen = Picture.of(race, 0)
+  expected = Forecast.of(seen)
   play_until(edit race, last_turn + 1)
-  expect predict(seen, :a).prospects == what_happened(race, seen, ann_a)
+  for i, trip in expected.trips {
+    expect trip.prospects == what_happened(race, seen, race.couriers[i].id)
+    expect trip.unfinished == race.couriers[i].steps_left
+  }
 }
 
 // What a courier really did after its last report. It hears a turn's orders all at once.

@@ -408,6 +408,39 @@ test "a lengthened order keeps its kind, until a send or a cancel" with scenario
   })
 }
 
+test "an order's reply also has the forecasts that it changes" with scenarios {
+  played = play_race([
+    (1, "cat", "send b get 2 give 2"),
+    (1, "cat", "send c get 14"),
+    (1, "cat", "send a get 2 give 2"),
+    (1, "cat", "then a fly mars"),
+    (1, "cat", "send a get 14"),
+  ])
+  expect played.replies[2] == """
+    Order for a: get 2 give 2
+    Courier a, if nobody beats it to a card
+    turn 1 hears your order, collects card 2
+    turn 4 lands on Neptune
+    turn 7 delivers card 2 (on the day)
+    Courier b, if nobody beats it to a card
+    turn 1 hears your order, can't get 2 (the card has gone), can't give 2 (the card isn't aboard)
+    """
+  expect played.replies.map(couriers_shown) == ["b", "c", "ab", "a", "abc"]
+}
+
+test "the changed forecasts come after the ordered courier's" with scenarios {
+  played = play_race([
+    (1, "cat", "send a fly neptune get 2"),
+    (1, "cat", "send c get 14"),
+    (1, "cat", "then b get 14 get 2"),
+  ])
+  expect couriers_shown(played.replies[2]) == "bac"
+}
+
+fn couriers_shown(reply: Text) -> Text {
+  reply.lines().filter_map(line => line.strip_prefix("Courier ")?.first_bytes(1)).join("")
+}
+
 test "a then is refused as a send is" with scenarios {
   with_server(() => {
     expect send("ann", "then a get 2").ends_with("First take a seat: join ROOM NAME\n")

@@ -1,6 +1,6 @@
 // What a player is shown during a race. It's drawn from their Picture alone.
 import ./courier { order_of_turn }
-import ./forecast
+import ./forecast { Forecast }
 import ./mail { Mail }
 import ./picture { Picture }
 import ./setup { CardId, CourierId, Letter, PlayerId, Setup, cards_per_birthday, last_turn }
@@ -24,22 +24,30 @@ pub fn board(seen: Picture, last_seen: Int) -> Text {
     birthday_rows(seen.setup, known, id => is_open(known, id, seen.player)),
   )
   lines += section("Couriers, as last seen", courier_rows(seen, known))
-  for letter in Letter.all { lines += outlook(seen, letter) }
+  expected = Forecast.of(seen)
+  for letter in Letter.all { lines += outlook(seen.setup, expected, letter) }
   lines.push("Scores, as far as you know: {scores(seen.setup, known)}")
   lines.join("\n")
 }
 
-// The reply to an order that has just been given to a courier, or lengthened.
-pub fn receipt(seen: Picture, letter: Letter) -> Text {
+// The reply to an order, from the pictures before and after it was given.
+pub fn receipt(before: Picture, seen: Picture, letter: Letter) -> Text {
   order = order_of_turn(seen.orders, CourierId { player: seen.player, letter }, seen.turn())
     else panic("the order was accepted")
+  (was, now) = (Forecast.of(before), Forecast.of(seen))
   var lines: List<Text> = ["Order for {letter.name}: {words.order(order)}"]
-  lines += outlook(seen, letter)
+  lines += outlook(seen.setup, now, letter)
+  for other in Letter.all {
+    if other != letter and now.rows(seen.setup, other) != was.rows(seen.setup, other) {
+      lines += outlook(seen.setup, now, other)
+    }
+  }
+
   lines.join("\n")
 }
 
-fn outlook(seen: Picture, letter: Letter) -> List<Text> {
-  section("Courier {letter.name}, if nobody beats it to a card", forecast.rows(seen, letter))
+fn outlook(setup: Setup, expected: Forecast, letter: Letter) -> List<Text> {
+  section("Courier {letter.name}, if nobody beats it to a card", expected.rows(setup, letter))
 }
 
 pub fn all_cards(setup: Setup, known: Mail) -> Text {

@@ -170,9 +170,11 @@ fn run(ticket: Ticket, typed: Command, house: House) -> Text fails Refusal {
 }
 
 fn give_order(ticket: Ticket, letter: Letter, give: fn() fails Refusal) -> Text {
+  view_before = ticket.view()
   give()
-  :racing(seen, _) = ticket.view() else panic("nothing waits after the order is accepted")
-  screen.receipt(seen, letter)
+  (:racing(before, _), :racing(after, _)) =
+    (view_before, ticket.view()) else panic("nothing waits while an order is accepted")
+  screen.receipt(before, after, letter)
 }
 
 pub fn send_goodbye(socket: net.Conn, reason: listener.EndReason) {

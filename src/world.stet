@@ -1,7 +1,7 @@
 // What's really happening in a race. Players are only shown a Picture of it, until it's over.
 import ./courier {
   Act, Courier, Order, Step, Whereabouts, add_steps, arrivals, has_taken, is_at, is_busy,
-  is_called_for, is_next, is_on_course, on_turn, remembers_truly, steps_after,
+  is_called_for, is_next, is_on_course, on_turn, remembers_truly, serving_order, steps_after,
 }
 import ./mail { Item, Mail, cards_in, carrier, only_moved_on }
 import ./setup { CardId, CourierId, Letter, Setup, last_turn }
@@ -144,7 +144,7 @@ pub fn World.play_turn(edit self) {
   @hear_orders()
 
   spec listening = self
-  queue = @queue()
+  queue = serving_order(@couriers, @setup)
   for served, i in queue {
     invariant every k in served..queue.size { @couriers[queue[k]] == listening.couriers[queue[k]] }
     invariant every k in 0..served {
@@ -335,24 +335,6 @@ fn World.serve(edit self, i: Size) {
   }
 
   prove every act in acts { tells_of(@events[old @events.size..], @couriers[i].id, act) }
-}
-
-// The order in which couriers are served: whoever landed first goes first. Among those that landed
-// together, the right of way passes to the next player each turn.
-fn World.queue(self) -> List<Size> {
-  claim result.size == @couriers.size and every i in result { i < @couriers.size }
-  claim every i in 0..@couriers.size { result.has(i) }
-  claim every k in 0..result.size {
-    every j in 0..k { result[j] != result[k] }
-  }
-
-  var queue = List.filled_by(@couriers.size, i => Size(i))
-  queue.sort_by(i => {
-    arrival = @couriers[i].whereabouts.arrival()
-    (arrival, (@couriers[i].id.player - arrival).floor_mod(@setup.players.size))
-  })
-
-  queue
 }
 
 fn stamp(take fact: Fact, courier: Courier, sky: Sky, turn: Int) -> Event {
