@@ -1,19 +1,31 @@
 // What a player's couriers will do, if no rival has got in their way. It runs the real couriers'
 // rules on the player's Picture, so it can't give away anything that they haven't heard.
-import ./courier { Act, Step, serving_order }
+import ./courier { Act, Order, Step, add_steps, serving_order }
+import ./mail { Mail }
 import ./picture { Picture }
-import ./setup { CourierId, Letter, Setup, last_turn }
+import ./setup { CardId, CourierId, Letter, Setup, last_turn }
 import ./words { card_number }
 
 type Prospect = hears_order | does(Act)
 
 data Trip { prospects: List<(Int, Prospect)>, unfinished: List<Step>, has_unheard_order: Bool }
 
-// The trips are in letter order.
-pub type Forecast { trips: List<Trip> }
+pub type Forecast {
+  trips: List<Trip>,        // in letter order
+  pub readonly mail: Mail,  // where the cards are when the race ends
+}
+
+pub fn Forecast.of(seen: Picture) -> Forecast { predict(seen, seen.orders) }
+
+// What the forecast would be if the player now typed `then` with these steps.
+pub fn Forecast.after_then(seen: Picture, letter: Letter, steps: [Step]) -> Forecast {
+  var orders = copy seen.orders
+  add_steps(edit orders, CourierId { player: seen.player, letter }, steps, seen.here)
+  predict(seen, orders)
+}
 
 // Each courier joins in after its own last report, so the first turns may already be past.
-pub fn Forecast.of(seen: Picture) -> Forecast {
+fn predict(seen: Picture, orders: [Order]) -> Forecast {
   ids = Letter.all.map(letter => CourierId { player: seen.player, letter })
   reported_on = ids.map(id => seen.last_sighting(id).turn)
   var couriers = ids.map(id => seen.last_report(id)), mail = seen.mail()
@@ -21,7 +33,7 @@ pub fn Forecast.of(seen: Picture) -> Forecast {
   for turn in 1..=last_turn {
     for i in serving_order(couriers, seen.setup) {
       if turn <= reported_on[i] { continue }
-      heard = couriers[i].listen(seen.orders, seen.setup.sky, turn)
+      heard = couriers[i].listen(orders, seen.setup.sky, turn)
       if not heard.is_empty() { prospects[i].push((turn, :hears_order)) }
       for act in couriers[i].work(edit mail, seen.setup, turn) {
         prospects[i].push((turn, :does(act)))
@@ -32,12 +44,17 @@ pub fn Forecast.of(seen: Picture) -> Forecast {
   trips = List.filled_by(ids.size, i => Trip {
     prospects: prospects[i],
     unfinished: couriers[i].steps_left,
-    has_unheard_order: seen.orders.any(
+    has_unheard_order: orders.any(
       order => order.courier == ids[i] and order.sent.turn > couriers[i].last_heard
     ),
   })
 
-  Forecast { trips }
+  Forecast { trips, mail }
+}
+
+// The turn on which the courier collects a card, if that's after its last report.
+pub fn Forecast.collection_turn(self, letter: Letter, id: CardId) -> Int? {
+  @trips[Int(letter)].prospects.first_where(((_, prospect)) => prospect == :does(:collected(id)))?.0
 }
 
 // Has a row for each turn on which something should happen to the courier.
