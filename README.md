@@ -25,6 +25,16 @@ players can open like this:
       turn 7  delivers card 2 (on the day)
     done
 
+If you don't know which card to go for, `errands a` lists the best that courier a could deliver after
+what it's doing, and `then a get N give N` orders one. On turn 5 of that race:
+
+    errands a
+    Errands for a, if no rival gets in the way
+      +10  card 7   from Neptune, turn 8   to Saturn, turn 11 (on the day)
+      +10  card 10  from Neptune, turn 8   to Venus, turn 12 (on the day)
+      +20  card 25  from Mercury, turn 13  to Neptune, turn 24 (on the day)
+      ...
+
 `help` lists the commands, `rules` explains the game, `map` draws the sky and `routes` has the flight
 times. If you're cut off, connect again and type the `rejoin` line that you were given.
 
@@ -50,6 +60,12 @@ times. If you're cut off, connect again and type the `rejoin` line that you were
   `cancel` takes all of it back.
 - A forecast plays your three couriers together, each from its last report, and leaves rivals out. The
   reply to an order has that courier's forecast, and then any other that the order changes.
+- `errands a` lists the cards that the forecast would have courier a deliver, if you now typed
+  `then a get N give N`. It leaves out those that it's to deliver anyway, and those that another of
+  your couriers has or is to collect. The ten that raise your forecast final score most, for each turn
+  from this one to the delivery, are shown best first. A row also says if your news has the
+  recipient's other card aboard a rival's courier, but the gain doesn't allow for that. Asking changes
+  nothing, and is refused whenever that `then` would be.
 - A courier remembers, for the whole race, each card that it has itself delivered or found gone. It
   gives up a `get` for one at once, wherever it is, and takes its next step. It learns nothing from
   you, from other couriers or by watching.
@@ -124,7 +140,8 @@ longer the more has happened in the race, even if that news hasn't arrived.
 | sky, setup | Orbits, signals and flights, and how a race is dealt |
 | mail, courier, world | What's really happening |
 | picture | What one player can know of that |
-| screen, forecast, chart, replay, words | What players are shown |
+| forecast, errands | What they can expect of their own couriers |
+| screen, chart, replay, words | What players are shown |
 | room, hub | Seats and turn clocks, and the table of rooms |
 | privacy | The proof that a refusal gives nothing away |
 | command, talk, main | The protocol and the server |

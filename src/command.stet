@@ -12,6 +12,7 @@ pub type Command =
   | start
   | send(Letter, List<Step>)
   | then(Letter, List<Step>)
+  | errands(Letter)
   | cancel(Letter)
   | done
   | look
@@ -37,6 +38,8 @@ pub const help_text = """
     send a stop      order it to stay where it is, or where it next lands
     then a STEPS     order it to take these steps after those that it has left. If you've given it
                      an order this turn, this lengthens that one, up to 8 steps in all
+    errands a        list the best cards that it could deliver next, with what each would gain you.
+                     To order card 7 from the list, type: then a get 7 give 7
     cancel a         take back the order that you gave it this turn
     done             end your turn
     look             show the board again, or after the race, the replay
@@ -60,6 +63,7 @@ pub const rules_text = """
   News and orders take turns to cross space. You see everything as it was, your own couriers too,
   and a courier carries on with its old order until your new one reaches it.
   Try an order such as "send a get 7 give 7". You'll get a forecast, and can still change your mind.
+  If you don't know which card to go for, "errands a" lists the best that courier a could deliver.
   """
 
 const steps_hint = "An order looks like this: send a get 7 give 7 fly mars"
@@ -79,6 +83,8 @@ pub fn parse(line: [u8]) -> Command? fails Mistake {
     ["send", letter, _, ..] => :send(parse_letter(letter), parse_steps(typed[2..]))
     ["then", letter, _, ..] => :then(parse_letter(letter), parse_steps(typed[2..]))
     ["send" | "then", ..] => fail Mistake { message: steps_hint }
+    ["errands", letter] => :errands(parse_letter(letter))
+    ["errands", ..] => fail Mistake { message: "Name one courier, like this: errands a" }
     ["cancel", letter] => :cancel(parse_letter(letter))
     ["done"] => :done
     ["look"] => :look

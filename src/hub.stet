@@ -2,6 +2,7 @@
 import shared_state { SharedState, Table, Visitor }
 import tasks
 import ./courier { Step }
+import ./picture { Picture }
 import ./room { ConnectionId, DoneOutcome, House, Name, Progress, Refusal, Room, View }
 import ./setup { Letter }
 
@@ -93,11 +94,10 @@ pub fn Ticket.progress(self) -> Progress {
   shared_state.read(Rooms, hub => hub.rooms.get(@room_name)?.progress(@connection) else :unseated)
 }
 
-pub fn Ticket.view(self) -> View {
-  shared_state.read(
-    Rooms,
-    hub => (hub.rooms.get(@room_name) else fail Refusal.unseated).view(@connection),
-  )
+pub fn Ticket.view(self) -> View { @ask(it => it.view(@connection)) }
+
+pub fn Ticket.view_for_errands(self, letter: Letter) -> Picture {
+  @ask(it => it.view_for_errands(@connection, letter))
 }
 
 pub fn Ticket.start(self, house: House) {
@@ -124,4 +124,8 @@ pub fn Ticket.quit(self) { leave(@room_name, @connection, true) }
 // A ticket's room can only have gone after another connection took over its seat.
 fn Ticket.act<T: Owned>(self, change: fn(edit Room) -> T fails Refusal) -> T {
   change_room(@room_name, (edit it) => change(edit it)) else fail Refusal.unseated
+}
+
+fn Ticket.ask<T: Owned>(self, question: fn(Room) -> T fails Refusal) -> T {
+  shared_state.read(Rooms, hub => question(hub.rooms.get(@room_name) else fail Refusal.unseated))
 }

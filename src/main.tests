@@ -142,6 +142,7 @@ test "rivals are told nothing of an order, and hear of its effects later" with s
 // Tries every command that could give something away, and takes back the orders.
 fn questions(turn: Int) -> Text {
   var lines: List<Text> = ["look", "cards", "map", "map {turn}", "routes", "start", "join den dan"]
+  lines += ["errands a"]
   for card in 1..=3 {
     lines += [
       "send a get {card}",
@@ -151,7 +152,7 @@ fn questions(turn: Int) -> Text {
     ]
   }
 
-  lines += ["send a fly neptune", "cancel a", "cancel b", "cancel c", "cancel c"]
+  lines += ["errands b", "send a fly neptune", "cancel a", "cancel b", "cancel c", "cancel c"]
   lines.join("\n")
 }
 
@@ -377,6 +378,7 @@ test "a then lengthens this turn's order up to 8 steps, and cancel takes it back
     (1, "cat", "then a get 7 give 7 get 11 give 11"),
     (1, "cat", "then a get 26 give 26 fly mars"),
     (1, "cat", "then a fly mars"),
+    (1, "cat", "errands a"),
     (2, "cat", "then a get 26 give 26"),
     (2, "cat", "cancel a"),
   ])
@@ -384,7 +386,8 @@ test "a then lengthens this turn's order up to 8 steps, and cancel takes it back
   expect played.replies[1].lines()[0] == six_steps
   expect played.replies[2] == "An order has at most 8 steps."
   expect played.replies[3].lines()[0] == "{six_steps} fly mars"
-  expect played.replies[4].lines().last_items(2) == [
+  expect played.replies[4] == "An order has at most 8 steps."
+  expect played.replies[5].lines().last_items(2) == [
     "turn 17 lands on Mars, delivers card 11 (3 turns late), collects card 26",
     "never the race ends before it can give 26",
   ]
@@ -441,18 +444,104 @@ fn couriers_shown(reply: Text) -> Text {
   reply.lines().filter_map(line => line.strip_prefix("Courier ")?.first_bytes(1)).join("")
 }
 
-test "a then is refused as a send is" with scenarios {
+test "a then is refused as a send is, and so is a list of errands" with scenarios {
   with_server(() => {
-    expect send("ann", "then a get 2").ends_with("First take a seat: join ROOM NAME\n")
+    line = each("then a get 2", "errands a")
+    expect send("ann", line).ends_with("First take a seat: join ROOM NAME\n")
     _ = send("dan", "join attic dan")
-    expect send("dan", "then a get 2") == "The race hasn't started yet.\n"
+    expect send("dan", line) == "The race hasn't started yet.\n"
     for name in friends { _ = send(name, "join den {name}") }
     _ = send("ann", "start")
     expect send("ann", "then a get 27") == "There's no card with that number.\n"
+    expect send("ann", line.replace(" a", " d")) == "Your couriers are a, b and c.\n"
     _ = send("ann", "send a{" get 2".repeat(8)}")
+    expect send("ann", line) == "An order has at most 8 steps.\n"
     expect send("ann", "then a get 27") == "An order has at most 8 steps.\n"
     for _ in 1..=24 { _ = end_turn() }
-    expect send("ann", "then a get 2") == "The race is over.\n"
+    expect send("ann", line) == "The race is over.\n"
+  })
+}
+
+test "errands are listed best first, with what each adds to the score" with scenarios {
+  played =
+    play_race([(1, "cat", "errands a"), (1, "cat", "send b get 1 give 1"), (1, "cat", "errands a")])
+  expect played.replies[0] == """
+    Errands for a, if no rival gets in the way
+    +20 card 2 from Mars, turn 1 to Neptune, turn 7 (on the day)
+    +10 card 5 from Mercury, turn 4 to Uranus, turn 9 (on the day)
+    +10 card 7 from Neptune, turn 4 to Saturn, turn 11 (on the day)
+    +10 card 8 from Mercury, turn 4 to Saturn, turn 11 (on the day)
+    +10 card 9 from Saturn, turn 5 to Venus, turn 12 (on the day)
+    +10 card 10 from Neptune, turn 4 to Venus, turn 12 (on the day)
+    +20 card 25 from Mercury, turn 4 to Neptune, turn 24 (on the day)
+    +20 card 26 from Mars, turn 1 to Neptune, turn 24 (on the day)
+    +10 card 1 from Venus, turn 6 to Neptune, turn 13 (6 turns late)
+    +10 card 11 from Saturn, turn 5 to Mars, turn 14 (on the day)
+    """
+  expect played.replies[2].lines()[1].starts_with("+12 card 2 ")
+  expect not played.replies[2].contains("card 1 ")
+}
+
+test "an errand comes after what the courier is doing" with scenarios {
+  played = play_race([(1, "cat", "send a get 2 give 2"), (5, "cat", "errands a")])
+  expect played.replies[1].lines()[1]
+    == "+10 card 7 from Neptune, turn 8 to Saturn, turn 11 (on the day)"
+}
+
+test "errands show a card that's aboard, and run out near the end" with scenarios {
+  played = play_race([
+    (1, "cat", "send a get 14"),
+    (1, "bob", "send a get 19"),
+    (18, "cat", "errands a"),
+    (18, "cat", "errands b"),
+    (24, "cat", "errands a"),
+  ])
+  rows: List<Str> = [
+    "+5 card 20 from Mars, turn 18 to Jupiter, turn 22 (3 turns late) bob/a has the other",
+    "+5 card 14 aboard to Earth, turn 23 (8 turns late)",
+    "+5 card 17 from Venus, turn 20 to Mercury, turn 23 (5 turns late)",
+    "+5 card 21 from Jupiter, turn 22 to Venus, turn 24 (3 turns late)",
+  ]
+  expect played.replies[2].lines()[1..] == rows
+  expect played.replies[3].lines()[1..] == [rows[0], rows[2], rows[3]]
+  expect played.replies[4] == "Courier a has no errands."
+}
+
+test "errands count on a card until the news comes that a rival has it" with scenarios {
+  played =
+    play_race([(1, "cat", "send a get 26"), (4, "ann", "errands a"), (5, "ann", "errands a")])
+  expect played.replies[1].lines()[2..4] == [
+    "+20 card 25 from Mercury, turn 8 to Neptune, turn 24 (on the day)",
+    "+20 card 26 from Mars, turn 7 to Neptune, turn 24 (on the day)",
+  ]
+  expect not played.replies[2].contains("card 26")
+  expect played.replies[2].lines()
+    .any(row => row.contains("card 25") and row.ends_with(" cat/a has the other"))
+}
+
+test "asking for errands changes nothing, and works after done" with scenarios {
+  with_server(() => {
+    start_race()
+    _ = send("cat", "send a{" fly mars".repeat(6)}")
+    listed = send("cat", "errands a")
+    expect listed.starts_with("Errands for a")
+    expect send("cat", "done\nerrands a") == accepted + listed
+    expect send("cat", "errands") == "Name one courier, like this: errands a\n"
+    _ = send("cat", "errands b")
+    expect send("cat", "cancel b").starts_with("You haven't given that courier an order")
+    expect (send("ann", "done"), receive("bob")) == (accepted, "")
+    expect send("bob", "done").contains("Turn 2 of 24")
+  })
+}
+
+test "players who add steps and ask for errands at the same time each get their own answers"
+    with scenarios {
+  with_server(() => {
+    start_race()
+    typed = "then a get 26\nthen a give 26\nerrands a"
+    alone = friends.map(name => send(name, typed))
+    for name in friends { _ = send(name, "cancel a") }
+    expect simulate(only: [], () => tasks.map(friends, name => send(name, typed))) == alone
   })
 }
 
@@ -778,6 +867,8 @@ test "help and the rules are there before and after joining, and a typo is forgi
     if each(false, true) { start_race() } else { _ = receive("ann") }
     expect send("ann", "halp") == "That isn't a command. For a list, type: help\n"
     expect send("ann", "help").starts_with("Commands\n")
+    expect ["then a STEPS", "errands a"].all(line => send("ann", "help").contains("\n  {line} "))
+    expect send("ann", "rules").contains("errands a")
     expect send("ann", "rules").contains("A birthday on Neptune counts double.")
   })
 }

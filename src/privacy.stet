@@ -6,6 +6,7 @@ pub type Request =
   | start(seed: u64, Duration)
   | send(Letter, List<Step>)
   | then(Letter, List<Step>)
+  | errands(Letter)
   | cancel(Letter)
   | done
   | view
@@ -23,6 +24,7 @@ fn answer_to(
       :start(seed, turn_time) => it.start(connection, seed, turn_time, now)
       :send(letter, steps) => it.send(connection, letter, steps)
       :then(letter, steps) => it.then(connection, letter, steps)
+      :errands(letter) => _ = it.view_for_errands(connection, letter)
       :cancel(letter) => it.cancel(connection, letter)
       :done => if it.mark_done(connection, now) is :late(turn) { return :late(turn) }
       :view => _ = it.view(connection)

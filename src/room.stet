@@ -3,6 +3,7 @@ part privacy
 
 import sha256
 import ./courier { Order, Step, max_steps, order_of_turn }
+import ./errands { steps_per_errand }
 import ./mail { only_moved_on }
 import ./picture { Picture }
 import ./setup { CourierId, Letter, PlayerId, Setup, last_turn, max_players, min_players }
@@ -413,6 +414,20 @@ pub fn Room.then(edit self, connection: ConnectionId, letter: Letter, steps: [St
   check_space(running, courier, steps.size)
   check_cards(running, steps)
   @edit_race((edit race) => race.then(courier, steps))
+}
+
+// The picture to choose a courier's errand from. It's refused whenever a `then` for one would be.
+pub fn Room.view_for_errands(self, connection: ConnectionId, letter: Letter) -> Picture {
+  claim if succeeds {
+    @race is some(race)
+      and sits_at(self, connection, result.player)
+      and result == Picture.of(race.world, result.player)
+  }
+
+  running = @running_race()
+  player = @player_at(connection)
+  check_space(running, CourierId { player, letter }, steps_per_errand)
+  Picture.of(running, player)
 }
 
 spec fn given_this_turn(it: Room, connection: ConnectionId, letter: Letter) -> Order? {

@@ -1,5 +1,6 @@
 // What a player is shown during a race. It's drawn from their Picture alone.
 import ./courier { order_of_turn }
+import ./errands { Errand }
 import ./forecast { Forecast }
 import ./mail { Mail }
 import ./picture { Picture }
@@ -48,6 +49,28 @@ pub fn receipt(before: Picture, seen: Picture, letter: Letter) -> Text {
 
 fn outlook(setup: Setup, expected: Forecast, letter: Letter) -> List<Text> {
   section("Courier {letter.name}, if nobody beats it to a card", expected.rows(setup, letter))
+}
+
+pub fn errand_list(seen: Picture, letter: Letter) -> Text {
+  rows = errands.best(seen, letter).map(errand => errand_row(seen.setup, errand))
+  if rows.is_empty() { return "Courier {letter.name} has no errands." }
+  section("Errands for {letter.name}, if no rival gets in the way", rows).join("\n")
+}
+
+fn errand_row(setup: Setup, errand: Errand) -> List<Text> {
+  card = setup.cards[errand.card]
+  timing = words.timing(errand.delivered_on - card.birthday.turn)
+  [
+    if errand.gain < 0 { "{errand.gain}" } else { "+{errand.gain}" },
+    "card {card_number(errand.card)}",
+    if errand.collected_on is some(turn) {
+      "from {card.office.title}, turn {turn}"
+    } else {
+      "aboard"
+    },
+    "to {card.birthday.planet.title}, turn {errand.delivered_on} ({timing})",
+    if errand.rival is some(id) { "{courier_name(setup, id)} has the other" } else { "" },
+  ]
 }
 
 pub fn all_cards(setup: Setup, known: Mail) -> Text {

@@ -64,8 +64,24 @@ test "the full list of cards keeps those that are out of reach" {
     == "  turn 12  Ada on Mars      card 1 delivered   card 2 with bob/a"
 }
 
+test "errands line up in columns" {
+  var race = World(small_setup())
+  race.send(ann_a, [:get(2)])
+  race.send(bob_a, [:get(1)])
+  play_until(edit race, 6)
+  expect errand_list(Picture.of(race, 0), :a) == """
+    Errands for a, if no rival gets in the way
+      +10  card 1  from Earth, turn 6   to Mars, turn 12 (on the day)     bob/a has the other
+      +20  card 3  aboard               to Neptune, turn 24 (on the day)
+      +20  card 4  from Saturn, turn 9  to Neptune, turn 24 (on the day)
+    """
+}
+
 fn all_screens(seen: Picture) -> Text {
-  board(seen, seen.turn() - 1) + all_cards(seen.setup, seen.mail()) + chart.as_seen(seen)
+  board(seen, seen.turn() - 1)
+    + all_cards(seen.setup, seen.mail())
+    + chart.as_seen(seen)
+    + errand_list(seen, :a)
 }
 
 // The other generated races have four cards and few orders. These are really dealt, and busy.

@@ -134,6 +134,7 @@ fn run(ticket: Ticket, typed: Command, house: House) -> Text fails Refusal {
     }
     :send(letter, steps) => give_order(ticket, letter, () => ticket.send(letter, steps))
     :then(letter, steps) => give_order(ticket, letter, () => ticket.then(letter, steps))
+    :errands(letter) => screen.errand_list(ticket.view_for_errands(letter), letter)
     :cancel(letter) => {
       ticket.cancel(letter)
       "This turn's order for {letter.name} won't be sent."
