@@ -55,13 +55,30 @@ fn resume_race(port: net.Port, rejoins: [Text]) -> List<net.Conn>? {
   clients
 }
 
-// In full rooms, every courier gets an order of the most steps on every turn. Most of the steps
-// fail at once, which makes the most events and the longest replay.
-fn play_largest_turn(clients: [net.Conn], turn: Int) {
+// Most of the steps fail, either at once or after they've waited behind some long flights. The
+// first makes the most events and the longest replay, and the second the largest reports.
+type Load = failing_steps | waiting_steps
+
+fn largest_orders(load: Load, turn: Int, card: Int) -> Text {
+  match load {
+    :failing_steps => "send a{" give 50".repeat(8)}\nsend b{" give 49".repeat(8)}\n"
+      + "send c{" give 48".repeat(6)} get {card} give {card}\n"
+    :waiting_steps => {
+      steps = if turn == 1 {
+        " fly neptune fly mercury".repeat(2) + " give 50".repeat(4)
+      } else {
+        " give 50".repeat(8)
+      }
+
+      "then a{steps}\nthen b{steps}\nthen c{steps}\n"
+    }
+  }
+}
+
+// In full rooms, every courier gets an order of the most steps on every turn.
+fn play_largest_turn(clients: [net.Conn], turn: Int, load: Load) {
   for i, client in clients {
-    card = (i + 7 * turn) % 50 + 1
-    client.add("send a{" give 50".repeat(8)}\nsend b{" give 49".repeat(8)}\n".bytes)
-    client.add("send c{" give 48".repeat(6)} get {card} give {card}\n".bytes)
+    client.add("errands a\n{largest_orders(load, turn, (i + 7 * turn) % 50 + 1)}".bytes)
     client.add("look\ncards\nmap\nroutes\ndone\n".bytes)
   }
 
@@ -72,23 +89,23 @@ fn play_largest_turn(clients: [net.Conn], turn: Int) {
   }
 }
 
-fn play_largest_races(port: net.Port) {
+fn play_largest_races(port: net.Port, load: Load) {
   var clients = List<net.Conn>()
   for room_number in 0..rooms { clients.append(start_race(port, "room{room_number}", 6)) }
-  for turn in 1..=24 { play_largest_turn(clients, turn) }
+  for turn in 1..=24 { play_largest_turn(clients, turn, load) }
 }
 
 // Each group hangs up before the last turn, and leaves a race of about a megabyte behind.
 fn desert_largest_races(port: net.Port) {
   for room_number in 0..races_to_fill_memory {
     clients = start_race(port, "room{room_number}", 6)
-    for turn in 1..24 { play_largest_turn(clients, turn) }
+    for turn in 1..24 { play_largest_turn(clients, turn, :failing_steps) }
   }
 }
 
 // Every race that the server keeps has to have the memory to reach its end, even if all of them
 // were small when they started, and all grow as large as they can.
-fn finish_every_kept_race(port: net.Port) {
+fn finish_every_kept_race(port: net.Port, load: Load) {
   var started = List<List<Text>>()
   for room_number in 0..races_to_fill_memory {
     (_, rejoins) = start_race_with_keys(port, "room{room_number}", 6)
@@ -98,13 +115,13 @@ fn finish_every_kept_race(port: net.Port) {
   var grown = List<List<Text>>()
   for rejoins in started {
     clients = resume_race(port, rejoins) else continue
-    for turn in 1..24 { play_largest_turn(clients, turn) }
+    for turn in 1..24 { play_largest_turn(clients, turn, load) }
     grown.push(rejoins)
   }
 
   if grown.size < 10 { panic("the server kept only {grown.size} races") }
   for rejoins in grown {
-    play_largest_turn(resume_race(port, rejoins) else panic("a race was lost"), 24)
+    play_largest_turn(resume_race(port, rejoins) else panic("a race was lost"), 24, load)
   }
 }
 
@@ -126,10 +143,12 @@ fn with_server<E>(port: net.Port, turn_seconds: Int, env: List<exec.EnvVar>, pla
 
 fn main() {
   port = settings.port("PORT") else panic("PORT isn't set")
-  with_server(port, 600, [], () => play_largest_races(port))
-
   small_machine = exec.EnvVar { name: "STET_MEMORY", value: "40M" }
-  with_server(port, 600, [small_machine], () => finish_every_kept_race(port))
+  for load in Load.all {
+    with_server(port, 600, [], () => play_largest_races(port, load))
+    with_server(port, 600, [small_machine], () => finish_every_kept_race(port, load))
+  }
+
   with_server(port, 600, [small_machine], () => desert_largest_races(port))
 
   // The real clock brings the next board, though nobody types.
