@@ -87,11 +87,15 @@ Proved:
   turn 24 has been played, and nothing ends a race sooner. Whether a room refuses a seated player's
   command in a race, and why, depends only on the deal, the turn, that player's own orders and when
   they themselves ran out of time. No rival's command changes whether they did.
-- **Orders.** A room accepts any order that names real cards from a seated player in a race. It
-  starts from their home on that turn, just as it was given. Only their own `send` or `cancel` can
-  change it, and nothing can once the turn is over. On each turn, the order that a courier holds is
-  the newest of its own that has reached it.
-- **Couriers.** A courier does only what the order that it holds calls for. It takes the steps in
+- **Orders.** From a seated player in a race, a room accepts any `send` that names real cards, and
+  just those `then`s that do and keep this turn's order within 8 steps. The order starts from their
+  home on that turn, just as it was given or lengthened. Only their own `send`, `then` or `cancel` can
+  change it, and nothing can once the turn is over. On each turn, a courier takes just those of its
+  own orders that have reached it and are newer than the last that it heard. A `send` replaces the
+  steps that it has left, and a `then` leaves them as they are and puts its own after them.
+- **Errands.** A room refuses `errands` just when it would refuse that `then`, and for the same reason.
+  Otherwise it gives the player's own picture to work them out from. The list is only tested.
+- **Couriers.** A courier does only what the steps that it has left call for. It takes them in
   order, skips one only if it's done already or can't be done, and always gets on with the next. It
   collects a card, or finds it gone, only on the planet of its post office, and delivers it only on
   the recipient's.
@@ -119,13 +123,17 @@ Only tested:
   are played twice, with and without one order, and nothing may differ where its signal hasn't got to.
 - That the text a player is sent gives away no more than the room did. The server is run twice, with
   and without one of a few commands by a rival, and no reply may differ before the news arrives.
+- That orders reach a courier in the order sent, so that none is missed or taken twice, and that the
+  right ones are reported as heard. Generated races are compared with a plain list of steps.
+- That forecasts come true if no rival gets in the way, and that the list has the ten best errands,
+  each of which goes as listed. In generated races, every card is really ordered and played out.
 - That no event is made up, and that every courier is sighted on every turn.
 - The server around the rooms: that it passes on each command with the right connection, makes
   long, fresh keys, tells every room the time, notices lost connections, forgets the right rooms, and
   copes with players who act at the same time or stop reading. test/run.stet uses real sockets, and
   checks that a small server has the memory to finish every race that it keeps.
 - Where the planets are, which the proofs take as given. Also that a flight is the quickest, who is
-  served first, dealing, forecasts, what a board makes of a picture, the maps and the replay.
+  served first, dealing, what a board makes of a picture, the maps and the replay.
 
 Checked at run time: that names are plain, and that a picture never has a card's move without the
 moves that led to it.
@@ -143,5 +151,5 @@ longer the more has happened in the race, even if that news hasn't arrived.
 | forecast, errands | What they can expect of their own couriers |
 | screen, chart, replay, words | What players are shown |
 | room, hub | Seats and turn clocks, and the table of rooms |
-| privacy | The proof that a refusal gives nothing away |
+| privacy | The proofs that a refusal gives nothing away, and that `errands` has those of `then` |
 | command, talk, main | The protocol and the server |

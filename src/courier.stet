@@ -162,6 +162,19 @@ spec fn not_replaced(orders: [Order]) -> [Order] {
   }
 }
 
+proof fn thens_only_add(steps: [Step], orders: [Order]) {
+  claim if every order in orders { order.kind is :then } {
+    steps_after(steps, orders) == steps + orders.flat_map(order => order.steps)
+      and not_replaced(orders) == orders
+  }
+
+  if orders.last() is some(last) {
+    thens_only_add(steps, orders[..orders.size - 1])
+    prove orders == orders[..orders.size - 1] + [last]
+    flat_map_join(orders[..orders.size - 1], [last], order => order.steps)
+  }
+}
+
 // Whether `now` is the courier that `was`, once it has taken the orders that have just arrived.
 pub spec fn has_taken(was: Courier, now: Courier, arrived: [Order]) -> Bool {
   now.id == was.id
@@ -179,10 +192,19 @@ pub fn Courier.listen(edit self, orders: [Order], sky: Sky, turn: Int) -> List<O
   claim has_taken(old self, self, arrived)
   claim result == not_replaced(arrived)
 
+  // Only a `send` can cost the courier a step, and no order changes anything until it arrives.
+  claim if every order in arrived { order.kind is :then } {
+    @steps_left == old @steps_left + arrived.flat_map(order => order.steps) and result == arrived
+  }
+
+  claim if arrived.is_empty() { self == old self }
+
   here = @whereabouts.spot(sky, turn)
   news = orders.filter(order => {
     order.courier == @id and order.sent.turn > @last_heard and reaches(order.sent, here)
   })
+
+  prove news == arrived
 
   var heard = List<Order>()
   for at, order in news {
@@ -198,6 +220,7 @@ pub fn Courier.listen(edit self, orders: [Order], sky: Sky, turn: Int) -> List<O
     heard.push(order)
   }
 
+  proof thens_only_add(old @steps_left, arrived)
   heard
 }
 

@@ -1,4 +1,5 @@
-// Proves that a room's answer to a command gives nothing away. Nothing calls this code.
+// Proves that a room's answer to a command gives nothing away, and that `errands` is refused as
+// `then` is. Nothing calls this code.
 part of room
 
 // Every command that a seated player can have refused. Add a case for each new one.
@@ -53,6 +54,37 @@ spec fn look_alike(one: Room, other: Room, connection: ConnectionId) -> Bool {
     and one.seats[player].ran_out_at == other.seats[player].ran_out_at
 }
 
+proof fn same_order_this_turn(one: Room, other: Room, connection: ConnectionId) {
+  claim if look_alike(one, other, connection) {
+    every letter: Letter {
+      given_this_turn(one, connection, letter) == given_this_turn(other, connection, letter)
+    }
+  }
+
+  if one.seat_of(connection) is some(player) and one.race is some(a) and other.race is some(b) {
+    prove every letter: Letter {
+      if look_alike(one, other, connection) {
+        given_this_turn(one, connection, letter) == given_this_turn(other, connection, letter)
+      }
+    } by {
+      rivals_orders_are_ignored(a.world.orders, CourierId { player, letter }, a.world.turn)
+      rivals_orders_are_ignored(b.world.orders, CourierId { player, letter }, b.world.turn)
+    }
+  }
+}
+
+proof fn rivals_orders_are_ignored(orders: [Order], courier: CourierId, turn: Int) {
+  claim last_given(orders, courier, turn)
+    == last_given(orders.filter(order => order.courier.player == courier.player), courier, turn)
+
+  if orders.last() is some(last) {
+    earlier = orders[..orders.size - 1]
+    rivals_orders_are_ignored(earlier, courier, turn)
+    prove orders == earlier + [last]
+    filter_join(earlier, [last], order => order.courier.player == courier.player)
+  }
+}
+
 // Whether a command is refused during a race, and why, depends only on the deal, the turn, the
 // player's own orders, and when they themselves ran out of time.
 pub fn refusals_tell_nothing(
@@ -65,7 +97,24 @@ pub fn refusals_tell_nothing(
   claim result
 
   spec were_alike = look_alike(one, other, connection)
+  proof same_order_this_turn(one, other, connection)
   first = answer_to(edit one, connection, request, now)
   second = answer_to(edit other, connection, request, now)
   proof_only(not were_alike or first == second)
+}
+
+// Asking for errands is refused just when ordering one would be, and for the same reason.
+pub fn errands_are_refused_as_then_is(
+  edit it: Room,
+  connection: ConnectionId,
+  letter: Letter,
+  card: CardId,
+  now: MonotonicTime,
+) -> ProofOnly<Bool> fails nothing {
+  claim result
+
+  spec is_dealt = if it.race is some(race) { card < race.world.setup.cards.size }
+  asked = answer_to(edit it, connection, :errands(letter), now)
+  ordered = answer_to(edit it, connection, :then(letter, [:get(card), :give(card)]), now)
+  proof_only(not is_dealt or asked == ordered)
 }

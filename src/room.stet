@@ -6,7 +6,7 @@ import ./courier { Order, Step, max_steps, order_of_turn }
 import ./errands { steps_per_errand }
 import ./mail { only_moved_on }
 import ./picture { Picture }
-import ./setup { CourierId, Letter, PlayerId, Setup, last_turn, max_players, min_players }
+import ./setup { CardId, CourierId, Letter, PlayerId, Setup, last_turn, max_players, min_players }
 import ./world { World }
 
 // How long a race is kept while nobody is connected to it.
@@ -432,9 +432,11 @@ pub fn Room.view_for_errands(self, connection: ConnectionId, letter: Letter) -> 
 
 spec fn given_this_turn(it: Room, connection: ConnectionId, letter: Letter) -> Order? {
   (race, player) = (try it.race, try it.seat_of(connection))
-  race.world.orders.last_where(
-    order => order.courier == CourierId { player, letter } and order.sent.turn == race.world.turn
-  )
+  last_given(race.world.orders, CourierId { player, letter }, race.world.turn)
+}
+
+spec fn last_given(orders: [Order], courier: CourierId, turn: Int) -> Order? {
+  orders.last_where(order => order.courier == courier and order.sent.turn == turn)
 }
 
 fn check_cards(race: World, steps: [Step]) {
