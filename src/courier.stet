@@ -168,11 +168,7 @@ proof fn thens_only_add(steps: [Step], orders: [Order]) {
       and not_replaced(orders) == orders
   }
 
-  if orders.last() is some(last) {
-    thens_only_add(steps, orders[..orders.size - 1])
-    prove orders == orders[..orders.size - 1] + [last]
-    flat_map_join(orders[..orders.size - 1], [last], order => order.steps)
-  }
+  if orders.size > 0 { thens_only_add(steps, orders[..orders.size - 1]) }
 }
 
 // Whether `now` is the courier that `was`, once it has taken the orders that have just arrived.

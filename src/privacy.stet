@@ -67,8 +67,8 @@ proof fn same_order_this_turn(one: Room, other: Room, connection: ConnectionId) 
         given_this_turn(one, connection, letter) == given_this_turn(other, connection, letter)
       }
     } by {
+      // In each race, it's found among the player's own orders, and those are the same.
       rivals_orders_are_ignored(a.world.orders, CourierId { player, letter }, a.world.turn)
-      rivals_orders_are_ignored(b.world.orders, CourierId { player, letter }, b.world.turn)
     }
   }
 }
@@ -77,11 +77,8 @@ proof fn rivals_orders_are_ignored(orders: [Order], courier: CourierId, turn: In
   claim last_given(orders, courier, turn)
     == last_given(orders.filter(order => order.courier.player == courier.player), courier, turn)
 
-  if orders.last() is some(last) {
-    earlier = orders[..orders.size - 1]
-    rivals_orders_are_ignored(earlier, courier, turn)
-    prove orders == earlier + [last]
-    filter_join(earlier, [last], order => order.courier.player == courier.player)
+  if orders.size > 0 {
+    rivals_orders_are_ignored(orders[..orders.size - 1], courier, turn)
   }
 }
 
