@@ -2,7 +2,10 @@
 
 ## Open questions
 
-None.
+- Should a distant player wait to hear of a missed birthday? The ticket says "when that happens, tell
+  every player", but telling them all at once breaks rule 1: the row, or the lack of one, would show
+  whether a far-off rival had just delivered. So the news travels from the recipient's planet, as a
+  delivery's does, and the row and the mark wait for it. All six of the ticket's cases hold that way.
 
 ## Rules that must always hold
 
@@ -20,6 +23,8 @@ None.
     as listed.
 11. A `then` never makes a courier drop, repeat or reorder a step, and does nothing until it arrives.
 12. Errands and forecasts tell me nothing that my news hasn't.
+13. A birthday that got a card on the day is never called missed.
+14. The replay has every missed birthday, once.
 
 ## Other rules that a player would notice
 
@@ -34,10 +39,16 @@ The owner has settled these:
   long a reply takes, stop one person taking two seats, or keep strangers out. A seated connection
   keeps its place however long it's silent, and anyone can open rooms until a paused race is
   forgotten. A full server forgets any race that nobody is at, not the one that has waited longest.
+- In the News and the replay, a missed birthday comes after the other rows of its turn, and two of one
+  turn go in the order of the list of birthdays. It's in one turn's News only, though `look` and
+  `rejoin` repeat it as they do the other rows.
 
 SPEC.md is a short brief, so the rest are the programmer's choices:
 
 - A turn's events happen after its orders are given, so even news from home is on the next board.
+- A player waits for the news of a missed birthday even if they could work out that no card was near.
+  If the race ends first, it's on none of their boards, and their replay has it as learned "just now".
+- After the race, `cards` shows what the replay does, so it marks every missed birthday.
 - Among couriers that land on the same turn, the right of way goes round the seats in joining order:
   on turn T it starts at seat T mod the number of players, counting from 0. One player's go a, b, c.
 - A step that can't be done is skipped, and only the courier's owner hears why. A card can't be put
