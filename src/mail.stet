@@ -120,6 +120,14 @@ fn Mail.has_had_a_card(self, birthday: Birthday) -> Bool {
   @items.any(item => item.card.birthday == birthday and item.place is :delivered(_))
 }
 
+pub fn Mail.had_a_card_on_the_day(self, birthday: Birthday) -> Bool {
+  @items.any(item => {
+    item.place is :delivered(delivery)
+      and delivery.turn == birthday.turn
+      and item.card.birthday == birthday
+  })
+}
+
 pub fn Mail.bag(self, courier: CourierId) -> List<CardId> {
   var ids = List<CardId>()
   for id, item in @items {

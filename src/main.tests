@@ -1,6 +1,7 @@
 // These tests run the real main on a simulated network and clock.
 import tasks
 import server/scenarios { checkpoint, close, send_sigterm, wait, write_bytes }
+import ./samples { rows_under, without_columns }
 
 fn with_server(scenario: fn()) {
   scenarios.run(main, settings: ["--listen", "127.0.0.1:8090", "--seed", "1"], scenario)
@@ -240,10 +241,6 @@ fn play_race(orders: [(Int, Text, Text)]) -> Played {
   })
 
   Played { replies, replay: without_columns(replay) }
-}
-
-fn without_columns(text: Str) -> Text {
-  text.lines().map(line => line.words().list().join(" ")).join("\n")
 }
 
 // What the replay says that a courier did, with the turn of each.
@@ -542,6 +539,25 @@ test "players who add steps and ask for errands at the same time each get their 
     alone = friends.map(name => send(name, typed))
     for name in friends { _ = send(name, "cancel a") }
     expect simulate(only: [], () => tasks.map(friends, name => send(name, typed))) == alone
+  })
+}
+
+// Ends several turns, and returns what each player is sent after the last.
+fn end_turns(count: Int) -> List<Text> {
+  for _ in 1..count { _ = end_turn() }
+  end_turn()
+}
+
+test "every replay has each missed birthday, with when its news came" with scenarios {
+  with_server(() => {
+    start_race()
+    replays = end_turns(24)
+    expect replays.map(text => text.count(" got no card on the day\n")) == [13, 13, 13]
+    expect rows_under("Turn 14", replays[0]) == ["turn 17 Nell on Mars got no card on the day"]
+    expect rows_under("Turn 14", replays[2]) == ["turn 15 Nell on Mars got no card on the day"]
+    expect rows_under("Turn 24", replays[2]) == ["just now Sami on Neptune got no card on the day"]
+    expect rows_under("Final scores", replays[2])
+      == ["ann of Jupiter 0", "bob of Earth 0", "cat of Mars 0"]
   })
 }
 

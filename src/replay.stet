@@ -1,6 +1,7 @@
 // The end of a race: what was really happening, and who won.
 import ./picture { is_told }
 import ./setup { PlayerId, last_turn }
+import ./sky { Spot }
 import ./words { courier_name, section }
 import ./world { Event, World }
 
@@ -40,15 +41,25 @@ fn turn_rows(race: World, viewer: PlayerId, turn: Int) -> List<List<Text>> {
     ])
   }
 
+  for birthday in race.missed().filter(birthday => birthday.turn == turn) {
+    rows.push([
+      when_news_came(race, viewer, race.setup.birthday_spot(birthday)),
+      words.missed(birthday),
+    ])
+  }
+
   rows
 }
 
 fn when_learned(race: World, viewer: PlayerId, event: Event) -> Text {
   if not is_told(viewer, event) { return "secret" }
+  when_news_came(race, viewer, event.spot)
+}
 
+fn when_news_came(race: World, viewer: PlayerId, from: Spot) -> Text {
   // Even news from next door waits for the next turn's board.
-  arrival = race.setup.sky.signal_arrival(event.spot, race.setup.players[viewer].home)
-  turn = max(arrival, event.spot.turn + 1)
+  arrival = race.setup.sky.signal_arrival(from, race.setup.players[viewer].home)
+  turn = max(arrival, from.turn + 1)
   if turn > last_turn { "just now" } else { "turn {turn}" }
 }
 

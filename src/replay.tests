@@ -24,6 +24,8 @@ test "the replay has the secret orders, and scores what nobody has heard of yet"
       secret   order for bob/a: get 2
       secret   bob/a heard the order of turn 10
       turn 14  bob/a collected card 2 for Ada on Uranus
+    Turn 12
+      turn 15  Ada on Mars got no card on the day
     Turn 24
       just now  ann/a delivered card 3 for Zeke: first, on the day, +20
     Final scores

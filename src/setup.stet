@@ -41,6 +41,16 @@ pub fn Setup.home_spot(self, player: PlayerId, turn: Int) -> Spot {
   @sky.spot(@players[player].home, turn)
 }
 
+// In the order that they're listed.
+pub fn Setup.birthdays(self) -> List<Birthday> {
+  List.filled_by(@cards.size / cards_per_birthday, i => @cards[i * cards_per_birthday].birthday)
+}
+
+// Where and when a birthday gets its card or is missed, so the news of either spreads from there.
+pub fn Setup.birthday_spot(self, birthday: Birthday) -> Spot {
+  @sky.spot(birthday.planet, birthday.turn)
+}
+
 pub fn Setup.random(names: [Text], seed: u64) -> Setup {
   require min_players <= names.size <= max_players
 

@@ -2,7 +2,7 @@
 import unicode
 import ./courier { Act, Order, Step, Whereabouts }
 import ./mail { Mail, Setback }
-import ./setup { CardId, CourierId, Setup }
+import ./setup { Birthday, CardId, CourierId, Setup }
 
 pub fn courier_name(setup: Setup, id: CourierId) -> Text {
   "{setup.players[id.player].name}/{id.letter.name}"
@@ -53,6 +53,10 @@ pub fn act(setup: Setup, known: Mail, done: Act) -> Text {
     :delivered(id) => "delivered {card_name(setup, id)}: {reception(known, id)}"
     :gave_up(step, why) => "couldn't {steps([step])}: {setback(why)}"
   }
+}
+
+pub fn missed(birthday: Birthday) -> Text {
+  "{birthday.recipient} on {birthday.planet.title} got no card on the day"
 }
 
 pub table setback(why: Setback) -> Str {

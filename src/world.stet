@@ -4,7 +4,7 @@ import ./courier {
   is_called_for, is_next, is_on_course, on_turn, remembers_truly, serving_order, steps_after,
 }
 import ./mail { Item, Mail, cards_in, carrier, only_moved_on }
-import ./setup { CardId, CourierId, Letter, Setup, last_turn }
+import ./setup { Birthday, CardId, CourierId, Letter, Setup, last_turn }
 import ./sky { Sky, Spot }
 
 pub type Fact =
@@ -71,6 +71,12 @@ pub fn World.is_over(self) -> Bool {
   claim result == (@turn > 24)
 
   @turn > last_turn
+}
+
+// The birthdays whose turn has been played with no card delivered, in the order of their list.
+pub fn World.missed(self) -> List<Birthday> {
+  @setup.birthdays()
+    .filter(birthday => birthday.turn < @turn and not @mail.had_a_card_on_the_day(birthday))
 }
 
 // Sends an order from its player's home, in place of any given to that courier this turn.

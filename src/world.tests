@@ -44,6 +44,37 @@ test "a race goes on after its last card has been delivered" {
   expect race.turn == 25
 }
 
+test "a birthday is missed once its turn is played, unless one of its own cards came on the day" {
+  cases: List<(List<(Int, CourierId, CardId)>, Text)> = [
+    ([], "Ada Zeke"),
+    ([(1, ann_a, 0)], "Zeke"),
+    ([(1, bob_a, 1)], "Zeke"),
+    ([(1, ann_a, 2)], "Ada"),
+    ([(12, ann_a, 0)], "Ada Zeke"),
+    ([(1, bob_a, 1), (12, ann_a, 0)], "Zeke"),
+  ]
+  (orders, missed) = each(cases)
+
+  // Zeke shares Ada's planet and day.
+  var twins = small_setup()
+  for id in 2..4 {
+    twins.cards[id].birthday = Birthday { recipient: "Zeke", planet: :mars, turn: 12 }
+  }
+
+  var race = World(twins)
+  while not race.is_over() {
+    for (turn, courier, id) in orders {
+      if turn == race.turn { race.send(courier, [:get(id), :give(id)]) }
+    }
+
+    race.play_turn()
+    names = race.missed().map(birthday => birthday.recipient).join(" ")
+    expect names == if race.turn > 12 { missed } else { "" }
+  }
+
+  expect race.mail.items.count(item => item.place is :delivered(_)) == orders.size
+}
+
 test "an order can be changed or taken back, but only on the turn it's given" {
   var race = World(small_setup())
   race.send(ann_a, [:get(0)])
