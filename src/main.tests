@@ -561,6 +561,107 @@ test "every replay has each missed birthday, with when its news came" with scena
   })
 }
 
+fn news(board: Str) -> List<Text> { rows_under("News", board) }
+
+fn has_news_of(words: Str, board: Str) -> Bool { news(board).any(row => row.contains(words)) }
+
+const nell_missed = "turn 14 Nell on Mars got no card on the day"
+
+test "a missed birthday is in one turn's news" with scenarios {
+  with_server(() => {
+    start_race()
+    before = end_turns(13)[2]
+    expect not has_news_of("Nell", before)
+
+    board = end_turn()[2]
+    expect news(board).last_items(1) == [nell_missed]
+    expect news(send("cat", "look")) == news(board)
+
+    after = end_turn()[2]
+    expect not has_news_of("Nell", after)
+  })
+}
+
+test "neighbors hear of a missed birthday on the next turn, and a rejoin repeats it"
+    with scenarios {
+  with_server(() => {
+    rejoins = start_race_with_keys()
+    expect news(end_turns(12)[1]).last_items(1) == ["turn 12 Xavi on Venus got no card on the day"]
+
+    basil_missed = "turn 16 Basil on Jupiter got no card on the day"
+    boards = end_turns(4)
+    expect news(boards[0]).last_items(1) == [basil_missed]
+    expect news(boards[2]).last_items(1) == [basil_missed]
+    expect not has_news_of("Basil", boards[1])
+
+    // The news of Fritz's birthday, on Earth on turn 15, hasn't got to Mars.
+    again = news(send("laptop", rejoins[2]))
+    expect again.filter(row => ["Nell", "Fritz", "Basil"].any(name => row.contains(name)))
+      == [nell_missed, basil_missed]
+  })
+}
+
+test "a birthday that got a card on the day isn't called missed" with scenarios {
+  with_server(() => {
+    start_race()
+    _ = send("cat", "send a get 20 give 20")
+
+    // The last of these are the replays.
+    for _ in 1..=24 {
+      for screen in end_turn() { expect not screen.contains("Greta on Jupiter got no card") }
+    }
+  })
+}
+
+test "a missed birthday comes after the rest of its turn, and a late card still scores"
+    with scenarios {
+  with_server(() => {
+    start_race()
+    _ = end_turns(18)
+    _ = send("cat", "send a get 20 give 20")
+    expect news(end_turn()[2]).last_items(3) == [
+      "turn 19 cat/a heard your order of turn 19",
+      "turn 19 cat/a collected card 20 for Greta on Mars",
+      "turn 19 Greta on Jupiter got no card on the day",
+    ]
+
+    replay = end_turns(5)[2]
+    expect rows_under("Turn 19", replay).last_items(1)
+      == ["turn 20 Greta on Jupiter got no card on the day"]
+    expect rows_under("Turn 23", replay).any(row => row.contains("cat/a delivered card 20 "))
+    expect rows_under("Final scores", replay)[0] == "cat of Mars 5"
+  })
+}
+
+test "birthdays that are missed on one turn are told in the order of their list" with scenarios {
+  with_server(() => {
+    six = friends + ["dan", "eve", "fay"]
+    for name in six { _ = send(name, "join den {name}") }
+    _ = send("ann", "start")
+    var screens = List<Text>()
+    for _ in 1..=24 {
+      for name in six {
+        _ = receive(name)
+        _ = send(name, "done")
+      }
+
+      screens.push(receive("cat"))
+    }
+
+    expect screens[13].contains("Turn 15 of 24")
+    expect news(screens[13]).last_items(2) == [
+      "turn 14 Uma on Mercury got no card on the day",
+      "turn 14 Otto on Earth got no card on the day",
+    ]
+
+    // That holds in the replay too, even if the second was heard of first.
+    expect rows_under("Turn 11", screens[23]) == [
+      "turn 13 Xavi on Uranus got no card on the day",
+      "turn 12 Zeke on Venus got no card on the day",
+    ]
+  })
+}
+
 test "a turn ends on time without a quiet player, and their orders are still sent" with scenarios {
   with_server(() => {
     start_race()

@@ -1,7 +1,7 @@
 // What one player can know of a race. All that a player is shown before the end comes from this.
 import ./courier { Courier, Order, Whereabouts }
 import ./mail { Mail }
-import ./setup { CourierId, PlayerId, Setup }
+import ./setup { Birthday, CourierId, PlayerId, Setup }
 import ./sky { Spot, could_reach, reaches }
 import ./world { Event, Fact, World }
 
@@ -11,6 +11,7 @@ pub type Picture {
   pub readonly here: Spot,  // the player's home, on this turn
   pub readonly orders: List<Order>,
   pub readonly news: List<Event>,
+  pub readonly missed: List<Birthday>,
 }
   // Nobody learns of an event before its news could have reached them.
   claim every event in @news { could_reach(event.spot, @here) }
@@ -54,16 +55,27 @@ pub fn Picture.of(race: World, player: PlayerId) -> Picture {
     here,
     orders: race.orders.filter(order => order.courier.player == player),
     news: race.events.filter(event => is_told(player, event) and reaches(event.spot, here)),
+    missed: race.missed().filter(birthday => reaches(race.setup.birthday_spot(birthday), here)),
   }
 }
 
 pub fn Picture.turn(self) -> Int { @here.turn }
 
-// The news that wasn't in an earlier turn's picture. That includes what happened at home on that
-// turn, since a turn is played after its picture is shown.
+// The news that wasn't in an earlier turn's picture.
 pub fn Picture.news_since(self, turn: Int) -> List<Event> {
   then = @setup.home_spot(@player, turn)
-  @news.filter(event => event.spot.turn == turn or not reaches(event.spot, then))
+  @news.filter(event => was_unknown(event.spot, then))
+}
+
+pub fn Picture.missed_since(self, turn: Int) -> List<Birthday> {
+  then = @setup.home_spot(@player, turn)
+  @missed.filter(birthday => was_unknown(@setup.birthday_spot(birthday), then))
+}
+
+// Even what happened at home on that turn was unknown, since a turn is played after its picture is
+// shown.
+fn was_unknown(happened: Spot, then: Spot) -> Bool {
+  happened.turn == then.turn or not reaches(happened, then)
 }
 
 // Where the cards are, going by the news. Nothing outruns a signal, so the news of a card's move

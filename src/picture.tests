@@ -66,5 +66,8 @@ test "news is never taken back, and in the end everyone knows the truth" (
   play_until(edit race, 75)
   while race.couriers.any(courier => not courier.steps_left.is_empty()) { race.play_turn() }
   play_until(edit race, race.turn + 7)
-  for player in 0..3 { expect Picture.of(race, player).mail() == race.mail }
+  for player in 0..3 {
+    seen = Picture.of(race, player)
+    expect seen.mail() == race.mail and seen.missed == race.missed()
+  }
 }

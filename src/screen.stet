@@ -16,10 +16,7 @@ pub fn board(seen: Picture, last_seen: Int) -> Text {
     "",
     "===== Turn {seen.turn()} of {last_turn}: {me.name}'s post office on {me.home.title} =====",
   ]
-  lines += section(
-    "News",
-    seen.news_since(last_seen).filter_map(event => news_row(seen, known, event)),
-  )
+  lines += section("News", news_rows(seen, known, last_seen))
   lines += section(
     "Birthdays still open to you",
     birthday_rows(seen.setup, known, id => is_open(known, id, seen.player)),
@@ -77,15 +74,28 @@ pub fn all_cards(setup: Setup, known: Mail) -> Text {
   section("Birthdays", birthday_rows(setup, known, _ => true)).join("\n")
 }
 
+data Headline { turn: Int, text: Text }
+
+// The sort is stable, so missed birthdays stay in order, after the other rows of their turn.
+fn news_rows(seen: Picture, known: Mail, last_seen: Int) -> List<List<Text>> {
+  var news = seen.news_since(last_seen).filter_map(event => headline(seen, known, event))
+  for birthday in seen.missed_since(last_seen) {
+    news.push(Headline { turn: birthday.turn, text: words.missed(birthday) })
+  }
+
+  news.sort_by(item => item.turn)
+  news.map(item => ["turn {item.turn}", item.text])
+}
+
 // Landings and departures are left to the list of couriers.
-fn news_row(seen: Picture, known: Mail, event: Event) -> List<Text>? {
+fn headline(seen: Picture, known: Mail, event: Event) -> Headline? {
   what = match event.fact {
     :heard(order) => "heard your order of turn {order.sent.turn}"
     :did(:landed(_)) | :did(:set_off(_)) | :sighted(_) | :reported(_) => return none
     :did(act) => words.act(seen.setup, known, act)
   }
 
-  ["turn {event.spot.turn}", "{courier_name(seen.setup, event.courier)} {what}"]
+  Headline { turn: event.spot.turn, text: "{courier_name(seen.setup, event.courier)} {what}" }
 }
 
 fn is_open(known: Mail, id: CardId, player: PlayerId) -> Bool {
