@@ -49,6 +49,9 @@ times. If you're cut off, connect again and type the `rejoin` line that you were
   Anyone may collect any card. A courier that's early waits for the birthday.
 - The first card to arrive scores 10 on the day, or 5 if it's late. The second scores 3 or 1.
   Birthdays on Neptune count double, and the last is always there. The highest score wins.
+- A birthday is `missed` if its turn is played and neither of its cards is delivered, which scores
+  nothing and costs nothing. Once the news of that has come from the recipient's planet, your board
+  says so, and the lists of birthdays mark it for good. The replay has them all.
 - On a planet, couriers are served in the order that they landed.
 - News and orders travel 100 a turn, and couriers 60, in a sky that's 600 across. A courier carries
   on with its old order until the new one reaches it, and may then turn around in flight.

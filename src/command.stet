@@ -59,6 +59,7 @@ pub const rules_text = """
                            on the day  late
     the first to arrive    10 points   5
     the second             3           1      A birthday on Neptune counts double.
+  A birthday is marked "missed" once the news reaches you that neither card came on the day.
   On a planet, couriers are served in the order they landed, so it can pay to come early and wait.
   News and orders take turns to cross space. You see everything as it was, your own couriers too,
   and a courier carries on with its old order until your new one reaches it.

@@ -192,6 +192,11 @@ test "no reply changes until the news of a card's delivery has arrived" with sce
   expect first_noticed([(1, "send a get 2 fly neptune")], (3, "send a give 2"), 12) == 12
 }
 
+test "no reply shows whether a birthday was missed until its news has arrived" with scenarios {
+  // Cat's courier waits on Earth with Fritz's card, and hands it over on turn 15 only if told to.
+  expect first_noticed([(1, "send a get 14 fly earth")], (2, "then a give 14"), 17) == 17
+}
+
 test "no reply changes because a rival has quit, is done, or gave an order that moves nothing"
     with scenarios {
   secret = each("quit", "done", "send a give 2", "then a give 2", "send a get 2\ncancel a")
@@ -558,6 +563,7 @@ test "every replay has each missed birthday, with when its news came" with scena
     expect rows_under("Turn 24", replays[2]) == ["just now Sami on Neptune got no card on the day"]
     expect rows_under("Final scores", replays[2])
       == ["ann of Jupiter 0", "bob of Earth 0", "cat of Mars 0"]
+    expect friends.map(name => send(name, "cards").count("  missed\n")) == [13, 13, 13]
   })
 }
 
@@ -565,20 +571,32 @@ fn news(board: Str) -> List<Text> { rows_under("News", board) }
 
 fn has_news_of(words: Str, board: Str) -> Bool { news(board).any(row => row.contains(words)) }
 
+// The recipient's row, if there is one, in the list of birthdays on a board or from `cards`.
+fn listed(recipient: Str, screen: Str) -> List<Text> {
+  rows = rows_under("Birthdays still open to you", screen) + rows_under("Birthdays", screen)
+  rows.filter(row => row.contains(recipient))
+}
+
 const nell_missed = "turn 14 Nell on Mars got no card on the day"
 
-test "a missed birthday is in one turn's news" with scenarios {
+test "a missed birthday is in one turn's news, and stays marked" with scenarios {
   with_server(() => {
     start_race()
+    row = "turn 14 Nell on Mars card 11 on Saturn card 12 on Uranus"
     before = end_turns(13)[2]
     expect not has_news_of("Nell", before)
+    expect listed("Nell", before) == [row]
 
     board = end_turn()[2]
     expect news(board).last_items(1) == [nell_missed]
     expect news(send("cat", "look")) == news(board)
+    expect listed("Nell", board) == ["{row} missed"]
+    expect listed("Nell", send("cat", "cards")) == ["{row} missed"]
+    expect listed("Nell", send("ann", "cards")) == [row]  // The news hasn't got to Jupiter.
 
     after = end_turn()[2]
     expect not has_news_of("Nell", after)
+    expect listed("Nell", after) == ["{row} missed"]
   })
 }
 
@@ -608,7 +626,11 @@ test "a birthday that got a card on the day isn't called missed" with scenarios 
 
     // The last of these are the replays.
     for _ in 1..=24 {
-      for screen in end_turn() { expect not screen.contains("Greta on Jupiter got no card") }
+      for player, screen in end_turn() {
+        expect not screen.contains("Greta on Jupiter got no card")
+        rows = listed("Greta", screen + send(friends[player], "cards"))
+        expect not rows.is_empty() and not rows.any(row => row.contains("missed"))
+      }
     }
   })
 }
@@ -630,6 +652,8 @@ test "a missed birthday comes after the rest of its turn, and a late card still 
       == ["turn 20 Greta on Jupiter got no card on the day"]
     expect rows_under("Turn 23", replay).any(row => row.contains("cat/a delivered card 20 "))
     expect rows_under("Final scores", replay)[0] == "cat of Mars 5"
+    expect listed("Greta", send("cat", "cards"))
+      == ["turn 19 Greta on Jupiter card 19 on Mercury card 20 delivered missed"]
   })
 }
 

@@ -4,7 +4,9 @@ import ./errands { Errand }
 import ./forecast { Forecast }
 import ./mail { Mail }
 import ./picture { Picture }
-import ./setup { CardId, CourierId, Letter, PlayerId, Setup, cards_per_birthday, last_turn }
+import ./setup {
+  Birthday, CardId, CourierId, Letter, PlayerId, Setup, cards_per_birthday, last_turn,
+}
 import ./words { card_number, courier_name, section }
 import ./world { Event }
 
@@ -19,7 +21,7 @@ pub fn board(seen: Picture, last_seen: Int) -> Text {
   lines += section("News", news_rows(seen, known, last_seen))
   lines += section(
     "Birthdays still open to you",
-    birthday_rows(seen.setup, known, id => is_open(known, id, seen.player)),
+    birthday_rows(seen.setup, known, seen.missed, id => is_open(known, id, seen.player)),
   )
   lines += section("Couriers, as last seen", courier_rows(seen, known))
   expected = Forecast.of(seen)
@@ -70,8 +72,8 @@ fn errand_row(setup: Setup, errand: Errand) -> List<Text> {
   ]
 }
 
-pub fn all_cards(setup: Setup, known: Mail) -> Text {
-  section("Birthdays", birthday_rows(setup, known, _ => true)).join("\n")
+pub fn all_cards(setup: Setup, known: Mail, missed: [Birthday]) -> Text {
+  section("Birthdays", birthday_rows(setup, known, missed, _ => true)).join("\n")
 }
 
 data Headline { turn: Int, text: Text }
@@ -107,14 +109,24 @@ fn is_open(known: Mail, id: CardId, player: PlayerId) -> Bool {
 }
 
 // Has a row for each birthday that has a card that's wanted.
-fn birthday_rows(setup: Setup, known: Mail, is_wanted: fn(CardId) -> Bool) -> List<List<Text>> {
+fn birthday_rows(
+  setup: Setup,
+  known: Mail,
+  missed: [Birthday],
+  is_wanted: fn(CardId) -> Bool,
+) -> List<List<Text>> {
   var rows = List<List<Text>>()
   for first in 0..setup.cards.size by cards_per_birthday {
     ids = List.filled_by(cards_per_birthday, i => CardId(first + i))
     if not ids.any(id => is_wanted(id)) { continue }
     birthday = setup.cards[first].birthday
-    row: List<Text> = ["turn {birthday.turn}", "{birthday.recipient} on {birthday.planet.title}"]
-    rows.push(row + ids.map(id => "card {card_number(id)} {card_place(setup, known, id)}"))
+    var row: List<Text> = [
+      "turn {birthday.turn}",
+      "{birthday.recipient} on {birthday.planet.title}",
+    ]
+    row += ids.map(id => "card {card_number(id)} {card_place(setup, known, id)}")
+    row.push(if missed.has(birthday) { "missed" } else { "" })
+    rows.push(row)
   }
 
   rows

@@ -60,8 +60,20 @@ test "news is dated, and only the owner hears of a courier's orders and setbacks
 test "the full list of cards keeps those that are out of reach" {
   seen = Picture.of(race_on(16), 0)
   expect not board(seen, 15).contains("Ada on Mars")
-  expect all_cards(seen.setup, seen.mail()).lines()[1]
+  expect all_cards(seen.setup, seen.mail(), seen.missed).lines()[1]
     == "  turn 12  Ada on Mars      card 1 delivered   card 2 with bob/a"
+}
+
+test "a missed birthday's mark has a column of its own" {
+  var race = World(small_setup())
+  race.send(ann_a, [:get(3)])
+  play_until(edit race, 15)
+  seen = Picture.of(race, 0)
+  expect all_cards(seen.setup, seen.mail(), seen.missed) == """
+    Birthdays
+      turn 12  Ada on Mars      card 1 on Earth  card 2 on Uranus   missed
+      turn 24  Zeke on Neptune  card 3 on Earth  card 4 with ann/a
+    """
 }
 
 test "errands line up in columns" {
@@ -79,7 +91,7 @@ test "errands line up in columns" {
 
 fn all_screens(seen: Picture) -> Text {
   board(seen, seen.turn() - 1)
-    + all_cards(seen.setup, seen.mail())
+    + all_cards(seen.setup, seen.mail(), seen.missed)
     + chart.as_seen(seen)
     + errand_list(seen, :a)
 }

@@ -147,8 +147,8 @@ fn run(ticket: Ticket, typed: Command, house: House) -> Text fails Refusal {
     :look => describe(ticket, if ticket.progress() is :turn(turn) { turn - 1 } else { 0 })
     :cards => match ticket.view() {
       :lobby(_) => fail Refusal.not_started
-      :racing(seen, _) => screen.all_cards(seen.setup, seen.mail())
-      :over(race, _) => screen.all_cards(race.setup, race.mail)
+      :racing(seen, _) => screen.all_cards(seen.setup, seen.mail(), seen.missed)
+      :over(race, _) => screen.all_cards(race.setup, race.mail, race.missed())
     }
     :map(turn) => match ticket.view() {
       :lobby(_) => fail Refusal.not_started
