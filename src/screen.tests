@@ -3,7 +3,7 @@ import ./chart
 import ./replay
 import ./samples {
   PlayedTurn, PlayerCount, ann_a, bob_a, full_setup, give_order, play_until, random_kind,
-  random_steps, small_setup,
+  random_steps, rows_under, small_setup,
 }
 import ./world { World }
 
@@ -131,4 +131,66 @@ test "in a full race, no screen panics or shows an order's effects before its si
 
   expect replay.whole(changed, 0).count("  order for ") == changed.orders.size
   expect chart.as_it_was(changed, secret_turn).contains("Neptune")
+}
+
+// The model goes by the events, where the real code goes by the mail.
+fn got_no_card(race: World, birthday: Birthday) -> Bool {
+  not race.events.any(event => {
+    event.spot.turn == birthday.turn
+      and event.fact is :did(:delivered(id))
+      and race.setup.cards[id].birthday == birthday
+  })
+}
+
+fn first_board_to_know(setup: Setup, player: PlayerId, birthday: Birthday) -> Int {
+  there = setup.sky.spot(birthday.planet, birthday.turn).point
+  var turn = birthday.turn + 1
+  loop {
+    here = setup.home_spot(player, turn).point
+    distance = F64(here.x - there.x).hypot(F64(here.y - there.y))
+    if distance <= F64(100 * (turn - birthday.turn)) { return turn }
+    turn += 1
+  }
+}
+
+test "in a full race, just the missed birthdays are told, once each, when their news arrives" (
+  seed: u64,
+  players: PlayerCount,
+) {
+  setup = full_setup(players, seed)
+  birthdays = Set.of(setup.cards.map(card => card.birthday))
+  var rng = random.new(seed), race = World(setup)
+  while not race.is_over() {
+    seen = Picture.of(race, 0)
+    shown = board(seen, race.turn - 1)
+    news = rows_under("News", shown)
+    expect news.map(row => row.words().list()[1].to_int() else panic("it's dated")).is_sorted()
+    listed = rows_under("Birthdays still open to you", shown)
+      + rows_under("Birthdays", all_cards(setup, seen.mail(), seen.missed))
+    for birthday in birthdays {
+      (is_missed, told_on) = (got_no_card(race, birthday), first_board_to_know(setup, 0, birthday))
+      label = "turn {birthday.turn} {birthday.recipient} on {birthday.planet.title}"
+      expect news.filter(row => row.starts_with(label)).join("\n")
+        == if is_missed and race.turn == told_on { "{label} got no card on the day" } else { "" }
+      for row in listed.filter(row => row.starts_with(label)) {
+        expect row.ends_with(" missed") == (is_missed and race.turn >= told_on)
+      }
+    }
+
+    for id in race.couriers.map(courier => courier.id) {
+      if rng.chance(0.2) { race.then(id, random_steps(edit rng, setup)) }
+    }
+
+    race.play_turn()
+  }
+
+  ending = replay.whole(race, 0)
+  missed = birthdays.keys().filter(birthday => got_no_card(race, birthday))
+  expect ending.count("got no card") == missed.size
+  for birthday in missed {
+    told_on = first_board_to_know(setup, 0, birthday)
+    learned = if told_on > 24 { "just now" } else { "turn {told_on}" }
+    expect rows_under("Turn {birthday.turn}", ending)
+      .has("{learned} {birthday.recipient} on {birthday.planet.title} got no card on the day")
+  }
 }
