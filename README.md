@@ -109,6 +109,10 @@ Proved:
   between couriers or undoes a delivery, and each move has its event. No courier carries more than
   two, and no card is delivered before the birthday. Only the first of a recipient's cards to be
   delivered counts as the first, and each scores once, for the player who delivered it.
+- **Missed birthdays.** A race counts a listed birthday as missed just when its turn has been played
+  and none of its cards was delivered on that turn. No later turn changes that. A player's picture has
+  just those whose signal, from the recipient's planet on the day, has reached their home. What's
+  shown of them is only tested.
 - **Seats.** A room seats a connection only if it joins before the race, or gives the seat's whole
   key. In a race, no command can unseat another player without their key, change whether they're done
   or end a turn that's waiting for them. When a `done`, a departure or a rejoin leaves nobody to wait
@@ -130,6 +134,8 @@ Only tested:
   right ones are reported as heard. Generated races are compared with a plain list of steps.
 - That forecasts come true if no rival gets in the way, and that the list has the ten best errands,
   each of which goes as listed. In generated races, every card is really ordered and played out.
+- That every birthday is listed once, that the News and the marks show a missed one when its signal
+  arrives, and that the replay has each once. Generated races are compared with their deliveries.
 - That no event is made up, and that every courier is sighted on every turn.
 - The server around the rooms: that it passes on each command with the right connection, makes
   long, fresh keys, tells every room the time, notices lost connections, forgets the right rooms, and

@@ -15,6 +15,9 @@ pub type Picture {
 }
   // Nobody learns of an event before its news could have reached them.
   claim every event in @news { could_reach(event.spot, @here) }
+  claim every birthday in @missed {
+    could_reach(@setup.sky.spot(birthday.planet, birthday.turn), @here)
+  }
   // Nobody sees a rival's orders, or anything that quotes them.
   claim every order in @orders { order.courier.player == @player }
   claim every event in @news {
@@ -46,6 +49,10 @@ pub fn Picture.of(race: World, player: PlayerId) -> Picture {
   claim result.news == race.events.filter(event => {
     is_secret = quotes_an_order(event.fact) and event.courier.player != player
     not is_secret and could_reach(event.spot, result.here)
+  })
+
+  claim result.missed == race.missed().filter(birthday => {
+    could_reach(race.setup.sky.spot(birthday.planet, birthday.turn), result.here)
   })
 
   here = race.setup.home_spot(player, race.turn)

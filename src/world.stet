@@ -73,8 +73,25 @@ pub fn World.is_over(self) -> Bool {
   @turn > last_turn
 }
 
+spec fn is_missed(birthday: Birthday, mail: Mail, turn: Int) -> Bool {
+  birthday.turn < turn and every item in mail.items {
+    if item.card.birthday == birthday and item.place is :delivered(delivery) {
+      delivery.turn != birthday.turn
+    }
+  }
+}
+
 // The birthdays whose turn has been played with no card delivered, in the order of their list.
 pub fn World.missed(self) -> List<Birthday> {
+  claim result == @setup.birthdays().filter(birthday => is_missed(birthday, @mail, @turn))
+
+  // Nobody who got a card in time is said to have gone without.
+  claim every item in @mail.items {
+    if item.place is :delivered(delivery) and result.has(item.card.birthday) {
+      delivery.turn > item.card.birthday.turn
+    }
+  }
+
   @setup.birthdays()
     .filter(birthday => birthday.turn < @turn and not @mail.had_a_card_on_the_day(birthday))
 }
@@ -146,6 +163,13 @@ pub fn World.play_turn(edit self) {
   // A card changes hands only with an event, on the planet of its post office or its recipient.
   claim tells_of_every_move(@events[old @events.size..], old @mail, @mail, old @turn)
   claim every at in old @events.size..@events.size { is_in_its_place(@events[at], @setup) }
+
+  // Whether a birthday was missed is settled on its day, and no late card changes that.
+  claim every birthday: Birthday {
+    if birthday.turn < old @turn {
+      is_missed(birthday, @mail, @turn) == is_missed(birthday, old @mail, old @turn)
+    }
+  }
 
   @hear_orders()
 
