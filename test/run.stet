@@ -85,7 +85,15 @@ fn play_largest_turn(clients: [net.Conn], turn: Int, load: Load) {
   for client in clients {
     text =
       read_until(client, if turn < 24 { "Turn {turn + 1} of 24" } else { "Thanks for playing" })
-    if turn == 24 and text.count("  order for ") != 24 * 18 { panic("the replay lacks orders") }
+    if turn == 24 { check_largest_replay(text) }
+  }
+}
+
+fn check_largest_replay(text: Str) {
+  replay = text.cut_text("===== The race is over").1 else panic("there's no replay")
+  if replay.count("  order for ") != 24 * 18 { panic("the replay lacks orders") }
+  if replay.count("first, on the day") + replay.count("got no card on the day") != 25 {
+    panic("the replay doesn't account for each birthday once")
   }
 }
 
