@@ -77,8 +77,10 @@ times. If you're cut off, connect again and type the `rejoin` line that you were
 
 ## What's proved, and what's tested
 
-The proofs are about one call on a room or a race, and cover every such call that returns. They don't
-say that nothing panics.
+The proofs cover what a room does with each command, and what happens on each turn. Reading the lines
+that players type, and writing the text that they're sent, are only tested. Nor is it proved that
+nothing crashes. Below, a player's *picture* is all that the room tells them of a race. Their boards,
+forecasts and errands are worked out from it.
 
 Proved:
 
@@ -86,18 +88,21 @@ Proved:
   and none is changed later. A courier never jumps: it stays on its planet, or flies a straight line
   that it's fast enough for, from where it is to where a planet will be.
 - **News.** A player's picture has exactly the events whose signal has reached their home, less a
-  rival's orders and private reports. A room gives a connection only its own player's picture until
-  turn 24 has been played, and nothing ends a race sooner. Whether a room refuses a seated player's
-  command in a race, and why, depends only on the deal, the turn, that player's own orders and when
-  they themselves ran out of time. No rival's command changes whether they did.
-- **Orders.** From a seated player in a race, a room accepts any `send` that names real cards, and
-  just those `then`s that do and keep this turn's order within 8 steps. The order starts from their
-  home on that turn, just as it was given or lengthened. Only their own `send`, `then` or `cancel` can
-  change it, and nothing can once the turn is over. On each turn, a courier takes just those of its
-  own orders that have reached it and are newer than the last that it heard. A `send` replaces the
-  steps that it has left, and a `then` leaves them as they are and puts its own after them.
-- **Errands.** A room refuses `errands` just when it would refuse that `then`, and for the same reason.
-  Otherwise it gives the player's own picture to work them out from. The list is only tested.
+  rival's orders and private reports. A room gives each player only their own picture until turn 24
+  has been played, so nobody gets the replay early.
+- **Refusals.** Whether a room refuses a seated player's command in a race, and why, depends only on
+  the deal, the turn, that player's own orders and when they last ran out of time. No rival's command
+  can mark them as having run out of time, or clear that mark.
+- **Orders.** In a race, a seated player's `send` or `then` is accepted if it names real cards and
+  keeps this turn's order within 8 steps. A longer `then` is refused. That a longer `send` is refused
+  is only tested. The order starts from their home on that turn, just as it was given or lengthened.
+  Only their own `send`, `then` or `cancel` can change it, and nothing can once the turn is over.
+- **Hearing orders.** On each turn, a courier takes just those of its own orders that have reached it
+  and are newer than the last that it heard. A `send` replaces the steps that it has left, and a
+  `then` leaves them as they are and puts its own after them.
+- **Errands.** A room refuses `errands a` just when it would refuse `then a get N give N` for a real
+  card, and for the same reason. Otherwise it gives the player's own picture to work them out from.
+  The list is only tested.
 - **Couriers.** A courier does only what the steps that it has left call for. It takes them in
   order, skips one only if it's done already or can't be done, and always gets on with the next. It
   collects a card, or finds it gone, only on the planet of its post office, and delivers it only on
@@ -111,8 +116,7 @@ Proved:
   delivered counts as the first, and each scores once, for the player who delivered it.
 - **Missed birthdays.** A race counts a listed birthday as missed just when its turn has been played
   and none of its cards was delivered on that turn. No later turn changes that. A player's picture has
-  just those whose signal, from the recipient's planet on the day, has reached their home. What's
-  shown of them is only tested.
+  just those whose signal, from the recipient's planet on the day, has reached their home.
 - **Seats.** A room seats a connection only if it joins before the race, or gives the seat's whole
   key. In a race, no command can unseat another player without their key, change whether they're done
   or end a turn that's waiting for them. When a `done`, a departure or a rejoin leaves nobody to wait
@@ -121,8 +125,9 @@ Proved:
   anyone is connected, nothing moves that deadline, and a room that's told that it has passed plays
   the turn. The clock never unseats a player, unless nobody is connected and the pause has run out.
 - **A late `done`.** When the clock ends a turn, just the players who are connected and aren't done
-  have run out of time. A room refuses the first `done` of each within 5 seconds, unless they've
-  rejoined, and counts every other in a race. A refusal changes neither the race nor a rival's seat.
+  have run out of time. If such a player's next `done` comes within 5 seconds, and they haven't
+  rejoined, it's refused. Every other `done` in a race counts. A refusal changes neither the race nor
+  a rival's seat.
 
 Only tested:
 
@@ -142,10 +147,13 @@ Only tested:
   copes with players who act at the same time or stop reading. test/run.stet uses real sockets, and
   checks that a small server has the memory to finish every race that it keeps.
 - Where the planets are, which the proofs take as given. Also that a flight is the quickest, who is
-  served first, dealing, what a board makes of a picture, the maps and the replay.
+  served first, dealing, what a board makes of a picture, the maps, the replay and who it says won.
 
 Checked at run time: that names are plain, and that a picture never has a card's move without the
 moves that led to it.
+
+A race can still be lost before turn 24: a restart ends it, and one that nobody is connected to is
+forgotten after an hour, or sooner if the server is full.
 
 Not hidden: a turn that ends early shows that nobody is still playing it. And a reply takes slightly
 longer the more has happened in the race, even if that news hasn't arrived.
