@@ -25,6 +25,7 @@
 12. Errands and forecasts tell me nothing that my news hasn't.
 13. A birthday that got a card on the day is never called missed.
 14. The replay has every missed birthday, once.
+15. A dead network counts as being cut off within 60 seconds, and merely typing nothing never does.
 
 ## Other rules that a player would notice
 
@@ -36,9 +37,10 @@ The owner has settled these:
 - A restart of the server ends the races.
 - A turn ends early once everyone is done, which tells them all so at once.
 - The server is for friends, so rules 1 and 9 are about the text of its replies. It needn't hide how
-  long a reply takes, stop one person taking two seats, or keep strangers out. A seated connection
-  keeps its place however long it's silent, and anyone can open rooms until a paused race is
-  forgotten. A full server forgets any race that nobody is at, not the one that has waited longest.
+  long a reply takes, stop one person taking two seats, or keep strangers out. A seated player who
+  can be reached keeps their place however long they type nothing, and anyone can open rooms until a
+  paused race is forgotten.
+- A full server forgets any race that nobody is at, not the one that has waited longest.
 - In the News and the replay, a missed birthday comes after the other rows of its turn, and two of one
   turn go in the order of the list of birthdays. It's in one turn's News only, though `look` and
   `rejoin` repeat it as they do the other rows.
@@ -76,6 +78,8 @@ SPEC.md is a short brief, so the rest are the programmer's choices:
 - Anyone who knows a room's name can join it until its race starts. Leaving before then frees the seat.
 - A player who's cut off is waited for until a turn's time runs out, and then not again until they
   rejoin. One who quits isn't waited for. Their couriers carry on, and their score counts.
+- A dead network ends a connection that hasn't joined, too. Outages that are only a few seconds apart
+  may count as one long one.
 - Once the race is over, hanging up or being cut off counts as quitting.
 - A `rejoin` closes the seat's old connection. A wrong key closes the new one.
 - A race pauses while nobody is connected. It's forgotten after an hour of that, or sooner if a full

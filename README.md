@@ -36,7 +36,12 @@ what it's doing, and `then a get N give N` orders one. On turn 5 of that race:
       ...
 
 `help` lists the commands, `rules` explains the game, `map` draws the sky and `routes` has the flight
-times. If you're cut off, connect again and type the `rejoin` line that you were given.
+times.
+
+If you're cut off, connect again and type the `rejoin` line that you were given. A network that goes
+dead counts as cut off within 60 seconds, and any turns that end meanwhile stand. An outage of up to
+10 seconds cuts nobody off, and nor does typing nothing, however long that lasts. A client that stops
+reading until no more can be sent may be cut off.
 
 ## The game
 
@@ -146,6 +151,9 @@ Only tested:
   long, fresh keys, tells every room the time, notices lost connections, forgets the right rooms, and
   copes with players who act at the same time or stop reading. test/run.stet uses real sockets, and
   checks that a small server has the memory to finish every race that it keeps.
+- The two limits on a dead network, which the system's TCP keeps, and which are only tested on Linux.
+  test/dead_networks.py drops the packets of real sockets. So does slow/dead_networks.py, which takes
+  five minutes and is run by hand.
 - Where the planets are, which the proofs take as given. Also that a flight is the quickest, who is
   served first, dealing, what a board makes of a picture, the maps, the replay and who it says won.
 

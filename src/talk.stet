@@ -1,6 +1,7 @@
 // Handles one connection: it reads each line, and tells the player when their room changes.
 import codec
 import net
+import sockets { OptionValue, SocketOption }
 import tasks
 import server/listener { Connection }
 import ./chart
@@ -27,6 +28,17 @@ pub const options: listener.Options = listener.Options {
   limits: tasks.Limits { cpu: :per_slice(10s), memory: 16 << 20 },
 }
 
+// These have TCP drop a dead connection within 60 seconds, and keep one through an outage of 10.
+// Probes test an idle connection without sending it text, and it's dropped after 24 seconds without
+// an answer. Text that's sent meanwhile starts the count again, so twice that has to be under 60.
+// And it has to be over 20, since TCP doubles its wait each time that it sends text again.
+const dead_network_limits: List<(SocketOption, OptionValue)> = [
+  (:keepalive_idle, :time(4s)),
+  (:keepalive_interval, :time(2s)),
+  (:keepalive_probes, :number(10)),
+  (:user_timeout, :time(24s)),
+]
+
 const welcome = """
   BIRTHDAY POST TO NEPTUNE
   A mail race for 3 to 6 friends. Agree on a name for your room, and each type: join ROOM NAME
@@ -36,10 +48,19 @@ const welcome = """
 const goodbye = "Goodbye."
 
 pub fn handle_connection(edit connection: Connection, house: House) {
+  drop_when_unreachable(connection)
   say(edit connection, welcome)
   ticket = admit(edit connection) else return say(edit connection, goodbye)
-  connection.idle_timeout = forever  // A player may only listen. TCP keepalive drops a dead one.
+  connection.idle_timeout = forever  // A player may only listen.
   attend(edit connection, ticket, house)
+}
+
+fn drop_when_unreachable(connection: Connection) {
+  for (option, value) in dead_network_limits {
+    if Sockets.set_option(connection.socket, option, value) is :failed(why) {
+      Log.line("couldn't set {option}, so a dead network may be noticed late: {why}")
+    }
+  }
 }
 
 fn say(edit connection: Connection, text: Str) {
