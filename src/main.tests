@@ -986,6 +986,39 @@ test "a room is free again once everyone has quit" with scenarios {
   })
 }
 
+const no_seat = "That room has no seat with that key.\nGoodbye.\n"
+
+test "a replay is kept for a player who hangs up after the race, until they quit" with scenarios {
+  with_server(() => {
+    rejoins = start_race_with_keys()
+    _ = end_turns(24)
+    replay = send("cat", "look")
+    close("cat")
+    for name in ["ann", "bob"] { _ = send(name, "quit") }
+    expect send("cat", rejoins[2]).ends_with(replay)
+
+    _ = send("cat", "quit")
+    expect send("laptop", rejoins[2]).ends_with(no_seat)
+  })
+}
+
+test "a replay is forgotten once nobody has been connected to it for an hour" with scenarios {
+  with_server(() => {
+    rejoins = start_race_with_keys()
+    _ = end_turns(24)
+    wait(61m)
+    for name in friends { close(name) }
+    for _ in 0..2 {
+      wait(59m)
+      expect send("cat", rejoins[2]).contains("The race is over.")
+      close("cat")
+    }
+
+    wait(61m)
+    expect send("cat", rejoins[2]).ends_with(no_seat)
+  })
+}
+
 test "the true map of a turn is held back until the race is over" with scenarios {
   with_server(() => {
     start_race()
