@@ -74,6 +74,8 @@ pub type Room { seats: List<Seat> = [], race: Race? = none }
   claim every pub method {
     if old @race is not none { same_players(old self, self) }
   }
+  // Only a `quit`, or an hour with nobody here, gives up a seat in a race, even once it's over.
+  claim every pub method except [leave, watch_clock] { no_seat_given_up(old self, self) }
   // No other command ends a turn, or changes who is connected or done.
   claim every pub method except [join, rejoin, leave, mark_done, watch_clock] {
     @seats == old @seats and if old @race is not none { is_same_turn(old self, self) }
@@ -108,6 +110,12 @@ spec fn nobody_sat_down(before: Room, after: Room) -> Bool {
     if seat.presence is :here(_) {
       any was in before.seats { was.key == seat.key and was.presence == seat.presence }
     }
+  }
+}
+
+spec fn no_seat_given_up(before: Room, after: Room) -> Bool {
+  before.race is none or every player, was in before.seats {
+    was.presence is :quit or after.seats.get(player) is some(seat) and seat.presence is not :quit
   }
 }
 
@@ -291,6 +299,9 @@ spec fn is_left_alone(before: Room, after: Room, player: PlayerId) -> Bool {
 pub fn Room.leave(edit self, connection: ConnectionId, has_quit: Bool, now: MonotonicTime) {
   claim clock_starts_now(old self, self, now)
   claim if old @race is not none { respects_the_others(old self, self, connection) }
+
+  // Losing a connection never costs anyone their race, or its replay.
+  claim has_quit or no_seat_given_up(old self, self)
 
   // A player who quits isn't waited for, and one who's cut off in a race is still expected back.
   claim if old @race is some(was) and (old self).seat_of(connection) is some(player) {
