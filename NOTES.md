@@ -40,7 +40,8 @@ The owner has settled these:
   long a reply takes, stop one person taking two seats, or keep strangers out. A seated player who
   can be reached keeps their place however long they type nothing, and anyone can open rooms until a
   paused race is forgotten.
-- A full server forgets any race that nobody is at, not the one that has waited longest.
+- A full server forgets a race that nobody is at, and a finished one before a paused one. It needn't be
+  the one that has waited longest.
 - In the News and the replay, a missed birthday comes after the other rows of its turn, and two of one
   turn go in the order of the list of birthdays. It's in one turn's News only, though `look` and
   `rejoin` repeat it as they do the other rows.
@@ -80,7 +81,7 @@ SPEC.md is a short brief, so the rest are the programmer's choices:
   rejoin. One who quits isn't waited for. Their couriers carry on, and their score counts.
 - A dead network ends a connection that hasn't joined, too. Outages that are only a few seconds apart
   may count as one long one.
-- Once the race is over, hanging up or being cut off counts as quitting.
+- A player who has quit can still rejoin while the race is kept. That takes their `quit` back.
 - A `rejoin` closes the seat's old connection. A wrong key closes the new one.
 - A race pauses while nobody is connected. It's forgotten after an hour of that, or sooner if a full
   server needs the space. Its room's name is free then, or once everyone has quit.

@@ -43,6 +43,9 @@ dead counts as cut off within 60 seconds, and any turns that end meanwhile stand
 10 seconds cuts nobody off, and nor does typing nothing, however long that lasts. A client that stops
 reading until no more can be sent may be cut off.
 
+The same line opens your replay. A finished race is kept until everyone has typed `quit`, or nobody
+has been connected to it for an hour. Hanging up isn't quitting.
+
 ## The game
 
 - A race has 24 turns. A turn ends when everyone has typed `done`, or its time is up.
@@ -125,7 +128,8 @@ Proved:
 - **Seats.** A room seats a connection only if it joins before the race, or gives the seat's whole
   key. In a race, no command can unseat another player without their key, change whether they're done
   or end a turn that's waiting for them. When a `done`, a departure or a rejoin leaves nobody to wait
-  for, the turn ends at once, if anyone is connected.
+  for, the turn ends at once, if anyone is connected. During a race and after it, a room gives up a
+  seat only for a `quit`, or when nobody has been connected for an hour.
 - **The clock.** A turn gets one turn's time from when it starts, or resumes after a pause. While
   anyone is connected, nothing moves that deadline, and a room that's told that it has passed plays
   the turn. The clock never unseats a player, unless nobody is connected and the pause has run out.
@@ -161,7 +165,8 @@ Checked at run time: that names are plain, and that a picture never has a card's
 moves that led to it.
 
 A race can still be lost before turn 24: a restart ends it, and one that nobody is connected to is
-forgotten after an hour, or sooner if the server is full.
+forgotten after an hour, or sooner if the server is full. So can a replay, and a full server forgets a
+finished race before a paused one.
 
 Not hidden: a turn that ends early shows that nobody is still playing it. And a reply takes slightly
 longer the more has happened in the race, even if that news hasn't arrived.

@@ -29,14 +29,17 @@ fn Hub.new_connection_id(edit self) -> ConnectionId {
   ConnectionId(@connections_seen)
 }
 
-// Finds a room, or opens it. A full server makes space by forgetting a race that nobody is at.
+// Finds a room, or opens it.
 fn Hub.open(edit self, room_name: Name) -> edit Room fails Refusal {
-  if @rooms.size() >= @max_rooms and not @rooms.has(room_name) {
-    deserted = @rooms.keys_where((_, it) => it.is_deserted())
-    @rooms.remove(deserted.first() else fail Refusal.server_full)
-  }
-
+  if @rooms.size() >= @max_rooms and not @rooms.has(room_name) { @make_space() }
   @rooms.get_or_insert(room_name, Room())
+}
+
+// Forgets a race that nobody is at. A finished one goes before a paused one.
+fn Hub.make_space(edit self) fails Refusal {
+  deserted = @rooms.keys_where((_, it) => it.is_deserted())
+  finished = deserted.first_where(id => @rooms.at(id).is_over())
+  @rooms.remove(finished else deserted.first() else fail Refusal.server_full)
 }
 
 // Changes a room and tells its players, or returns none if it's no longer there.

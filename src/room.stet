@@ -95,11 +95,12 @@ pub type Room { seats: List<Seat> = [], race: Race? = none }
   claim every pub method {
     if old @race is some(was) { @race is some(race) and follows(was.world, race.world) }
   }
-  // While anyone is connected, nothing restarts the clock of a turn.
+  // While anyone is connected, nothing restarts the clock of a turn. While nobody is, nothing cuts
+  // their hour short.
   claim every pub method {
     if old @race is some(was) and @race is some(race) {
       race.turn_time == was.turn_time
-        and if is_attended(old self) and is_attended(self) and race.world.turn == was.world.turn {
+        and if is_attended(old self) == is_attended(self) and race.world.turn == was.world.turn {
           race.deadline == was.deadline
         }
     }
@@ -180,6 +181,8 @@ pub type View =
 pub fn Room.new() -> Room { Room {} }
 
 pub fn Room.is_deserted(self) -> Bool { not @seats.any(seat => seat.presence is :here(_)) }
+
+pub fn Room.is_over(self) -> Bool { @race is some(race) and race.world.is_over() }
 
 // Whether nobody is expected back, so that the room can be forgotten.
 pub fn Room.is_abandoned(self) -> Bool { @seats.all(seat => seat.presence is :quit) }
@@ -303,11 +306,10 @@ pub fn Room.leave(edit self, connection: ConnectionId, has_quit: Bool, now: Mono
   // Losing a connection never costs anyone their race, or its replay.
   claim has_quit or no_seat_given_up(old self, self)
 
-  // A player who quits isn't waited for, and one who's cut off in a race is still expected back.
-  claim if old @race is some(was) and (old self).seat_of(connection) is some(player) {
+  // A player who quits isn't waited for, and one who's cut off is still expected back.
+  claim if old @race is not none and (old self).seat_of(connection) is some(player) {
     not waits_for_nobody(self)
-      and @seats[player].presence
-        == if has_quit or was.world.turn > last_turn { :quit } else { :dropped }
+      and @seats[player].presence == if has_quit { :quit } else { :dropped }
       and if not is_attended(self) { @race?.deadline == now + 1h }
   }
 
@@ -317,7 +319,7 @@ pub fn Room.leave(edit self, connection: ConnectionId, has_quit: Bool, now: Mono
     return
   }
 
-  @seats[player].presence = if has_quit or not @is_racing() { :quit } else { :dropped }
+  @seats[player].presence = if has_quit { :quit } else { :dropped }
   if @is_deserted() and edit @race is some(race) { race.deadline = now + pause_limit }
   @end_turn_if_all_done(now)
 }
