@@ -2,6 +2,9 @@
 
 ## Open questions
 
+- Should a full server refuse a rematch, to save a replay? A rematch needs a room of its own, so a full
+  server makes space as it does for any new room. The race that it forgets may be the old one of that
+  name, if nobody is at it. I took rule 16 to allow that, since a full server may forget such a race.
 - Should a distant player wait to hear of a missed birthday? The ticket says "when that happens, tell
   every player", but telling them all at once breaks rule 1: the row, or the lack of one, would show
   whether a far-off rival had just delivered. So the news travels from the recipient's planet, as a
@@ -26,6 +29,7 @@
 13. A birthday that got a card on the day is never called missed.
 14. The replay has every missed birthday, once.
 15. A dead network counts as being cut off within 60 seconds, and merely typing nothing never does.
+16. A key opens only its own seat in its own race, and a rematch takes nobody's replay away.
 
 ## Other rules that a player would notice
 
@@ -84,9 +88,10 @@ SPEC.md is a short brief, so the rest are the programmer's choices:
 - A player who has quit can still rejoin while the race is kept. That takes their `quit` back.
 - A `rejoin` closes the seat's old connection. A wrong key closes the new one.
 - A race pauses while nobody is connected. It's forgotten after an hour of that, or sooner if a full
-  server needs the space. Its room's name is free then, or once everyone has quit.
+  server needs the space. Its room's name is free then, or once it's over or everyone has quit.
 - The `rejoin` that ends a pause restarts the turn's clock. No other does.
 - A name is 1 to 12 letters or digits, and case is ignored. A line over 256 bytes closes the
   connection, as do ten minutes of silence before joining.
 - The server holds 1,000 connections and 1,000 rooms. With under about 3 GB of memory it holds fewer,
-  about 80 of each for every 256 MB, so that each race has the memory to reach its end.
+  about 80 of each for every 256 MB, so that each race has the memory to reach its end. Each finished
+  race that's kept counts as a room.

@@ -46,6 +46,9 @@ reading until no more can be sent may be cut off.
 The same line opens your replay. A finished race is kept until everyone has typed `quit`, or nobody
 has been connected to it for an hour. Hanging up isn't quitting.
 
+A room's name is free as soon as its race is over, so for a rematch, `join` it on a new connection.
+Anyone who's still at the old race stays there, and its `rejoin` lines still open it.
+
 ## The game
 
 - A race has 24 turns. A turn ends when everyone has typed `done`, or its time is up.
@@ -155,6 +158,8 @@ Only tested:
   long, fresh keys, tells every room the time, notices lost connections, forgets the right rooms, and
   copes with players who act at the same time or stop reading. test/run.stet uses real sockets, and
   checks that a small server has the memory to finish every race that it keeps.
+- That a key finds its own race among those of one name, and that a rematch leaves the old race alone.
+  Generated joins, departures, rejoins and waits are compared with a plain list of rooms.
 - The two limits on a dead network, which the system's TCP keeps, and which are only tested on Linux.
   test/dead_networks.py drops the packets of real sockets. So does slow/dead_networks.py, which takes
   five minutes and is run by hand.

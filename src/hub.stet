@@ -10,7 +10,15 @@ const any_room_changed = tasks.Notify.new()
 
 pub shared port Rooms = SharedState<Hub>
 
-pub type Hub { max_rooms: Int, rooms: Table<Text, Room> = Table(), connections_seen: Int = 0 }
+// A name is free again once its race is over, so the number tells a room from its rematches.
+type RoomId { name: Text, number: Int }
+
+pub type Hub {
+  max_rooms: Int,
+  rooms: Table<RoomId, Room> = Table(),
+  rooms_opened: Int = 0,
+  connections_seen: Int = 0,
+}
 
 fn Hub.visit_tables(edit self, edit visitor: Visitor) { @rooms.visit(edit visitor) }
 
@@ -19,20 +27,28 @@ pub fn new(max_rooms: Int) -> SharedState<Hub> {
 }
 
 // A connection's hold on a seat. However the connection ends, dropping this tells the room.
-pub unique type Ticket { pub readonly room_name: Text, connection: ConnectionId }
-  cleanup leave(room_name, connection, false)
+pub unique type Ticket { room_id: RoomId, connection: ConnectionId }
+  cleanup leave(room_id, connection, false)
 
-fn room_changed(room_name: Str) -> tasks.Notify { any_room_changed.derive_from_text(room_name) }
+fn room_changed(room_id: RoomId) -> tasks.Notify { any_room_changed.derive(room_id.number) }
 
 fn Hub.new_connection_id(edit self) -> ConnectionId {
   @connections_seen += 1
   ConnectionId(@connections_seen)
 }
 
-// Finds a room, or opens it.
-fn Hub.open(edit self, room_name: Name) -> edit Room fails Refusal {
-  if @rooms.size() >= @max_rooms and not @rooms.has(room_name) { @make_space() }
-  @rooms.get_or_insert(room_name, Room())
+fn Hub.find(self, room_name: Name, matches: fn(Room) -> Bool) -> RoomId? {
+  @rooms.keys_where((id, it) => id.name == room_name and matches(it)).first()
+}
+
+// Finds the room of this name whose race isn't over, or opens one.
+fn Hub.open(edit self, room_name: Name) -> RoomId fails Refusal {
+  if @find(room_name, it => not it.is_over()) is some(found) { return found }
+  if @rooms.size() >= @max_rooms { @make_space() }
+  @rooms_opened += 1
+  room_id = RoomId { name: room_name, number: @rooms_opened }
+  @rooms.put(room_id, Room())
+  room_id
 }
 
 // Forgets a race that nobody is at. A finished one goes before a paused one.
@@ -43,58 +59,62 @@ fn Hub.make_space(edit self) fails Refusal {
 }
 
 // Changes a room and tells its players, or returns none if it's no longer there.
-fn change_room<T: Owned, E>(room_name: Str, change: fn(edit Room) -> T fails E) -> T? {
+fn change_room<T: Owned, E>(room_id: RoomId, change: fn(edit Room) -> T fails E) -> T? {
   shared_state.change(Rooms, (hub, tx) => {
-    edit changed = hub.rooms.get_to_edit(room_name) else return none
+    edit changed = hub.rooms.get_to_edit(room_id) else return none
     outcome = change(edit changed)
-    if changed.is_abandoned() { hub.rooms.remove(room_name) }
-    tx.wake_all(room_changed(room_name))
+    if changed.is_abandoned() { hub.rooms.remove(room_id) }
+    tx.wake_all(room_changed(room_id))
     some(outcome)
   })
 }
 
 pub fn join(room_name: Name, name: Name, key: Str) -> Ticket {
-  connection = shared_state.change(Rooms, (hub, tx) => {
-    id = hub.new_connection_id()
-    hub.open(room_name).join(name, key, id)
-    tx.wake_all(room_changed(room_name))
-    id
+  (room_id, connection) = shared_state.change(Rooms, (hub, tx) => {
+    (opened, id) = (hub.open(room_name), hub.new_connection_id())
+    hub.rooms.at_to_edit(opened).join(name, key, id)
+    tx.wake_all(room_changed(opened))
+    (opened, id)
   })
 
-  Ticket { room_name, connection }
+  Ticket { room_id, connection }
 }
 
 pub fn rejoin(room_name: Name, key: Str) -> Ticket {
-  connection = shared_state.change(Rooms, (hub, _) => hub.new_connection_id())
-  change_room(room_name, (edit it) => it.rejoin(key, connection, Clock.monotonic()))
+  room_id = shared_state.read(Rooms, hub => hub.find(room_name, it => it.has_key(key)))
     else fail Refusal.wrong_key
-  Ticket { room_name, connection }
+  connection = shared_state.change(Rooms, (hub, _) => hub.new_connection_id())
+  change_room(room_id, (edit it) => it.rejoin(key, connection, Clock.monotonic()))
+    else fail Refusal.wrong_key
+  Ticket { room_id, connection }
 }
 
-fn leave(room_name: Str, connection: ConnectionId, has_quit: Bool) {
-  _ = change_room(room_name, (edit it) => it.leave(connection, has_quit, Clock.monotonic()))
+fn leave(room_id: RoomId, connection: ConnectionId, has_quit: Bool) {
+  _ = change_room(room_id, (edit it) => it.leave(connection, has_quit, Clock.monotonic()))
 }
 
 // Ends each turn whose time is up, until the server stops.
 pub fn run_clocks() {
   while tasks.sleep(1s) is :woke {
     now = Clock.monotonic()
-    for room_name in shared_state.read(
+    for room_id in shared_state.read(
       Rooms,
       hub => hub.rooms.keys_where((_, it) => it.is_due(now)),
     ) {
       // A bug in one race mustn't end the others.
-      _ = tasks.isolated(() => change_room(room_name, (edit it) => it.watch_clock(now))) catch why {
+      _ = tasks.isolated(() => change_room(room_id, (edit it) => it.watch_clock(now))) catch why {
         Log.line("couldn't end a turn: {why}")
       }
     }
   }
 }
 
-pub fn Ticket.changes(self) -> tasks.Notify { room_changed(@room_name) }
+pub fn Ticket.room_name(self) -> Str { @room_id.name }
+
+pub fn Ticket.changes(self) -> tasks.Notify { room_changed(@room_id) }
 
 pub fn Ticket.progress(self) -> Progress {
-  shared_state.read(Rooms, hub => hub.rooms.get(@room_name)?.progress(@connection) else :unseated)
+  shared_state.read(Rooms, hub => hub.rooms.get(@room_id)?.progress(@connection) else :unseated)
 }
 
 pub fn Ticket.view(self) -> View { @ask(it => it.view(@connection)) }
@@ -122,13 +142,13 @@ pub fn Ticket.mark_done(self) -> DoneOutcome {
   @act((edit it) => it.mark_done(@connection, Clock.monotonic()))
 }
 
-pub fn Ticket.quit(self) { leave(@room_name, @connection, true) }
+pub fn Ticket.quit(self) { leave(@room_id, @connection, true) }
 
 // A ticket's room can only have gone after another connection took over its seat.
 fn Ticket.act<T: Owned>(self, change: fn(edit Room) -> T fails Refusal) -> T {
-  change_room(@room_name, (edit it) => change(edit it)) else fail Refusal.unseated
+  change_room(@room_id, (edit it) => change(edit it)) else fail Refusal.unseated
 }
 
 fn Ticket.ask<T: Owned>(self, question: fn(Room) -> T fails Refusal) -> T {
-  shared_state.read(Rooms, hub => question(hub.rooms.get(@room_name) else fail Refusal.unseated))
+  shared_state.read(Rooms, hub => question(hub.rooms.get(@room_id) else fail Refusal.unseated))
 }

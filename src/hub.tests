@@ -1,14 +1,19 @@
 import random
 
+fn Hub.room(edit self, room_name: Name) -> edit Room fails Refusal {
+  room_id = @open(room_name)
+  @rooms.at_to_edit(room_id)
+}
+
 test "a full server forgets a deserted room, but never one with a player in it" {
   max_rooms = 1000
   var hub = Hub { max_rooms }
-  for i in 0..max_rooms { hub.open("r{i}").join("ann", "key", ConnectionId(i)) }
+  for i in 0..max_rooms { hub.room("r{i}").join("ann", "key", ConnectionId(i)) }
   expect hub.open("extra") fails Refusal.server_full
 
-  hub.open("r7").leave(ConnectionId(7), false, Clock.monotonic())
-  hub.open("extra").join("ann", "key", ConnectionId(max_rooms))
-  expect hub.rooms.size() == max_rooms and not hub.rooms.has("r7")
+  hub.room("r7").leave(ConnectionId(7), false, Clock.monotonic())
+  hub.room("extra").join("ann", "key", ConnectionId(max_rooms))
+  expect hub.rooms.size() == max_rooms and not hub.rooms.any((id, _) => id.name == "r7")
 }
 
 const house = House { turn_time: 24h, seed: 1 }
@@ -36,7 +41,7 @@ test "a full server forgets a finished race before a paused one" with Rooms = ne
 
   expect is_kept("r{finished}")
 
-  _ = join("extra", "dan", "dan")
+  _ = join(each("extra", "r{finished}"), "dan", "dan")
   for i in 0..3 { expect is_kept("r{i}") == (i != finished) }
 }
 

@@ -193,6 +193,16 @@ fn Room.seat_of(self, connection: ConnectionId) -> PlayerId? {
   @seats.find_where(seat => seat.presence == :here(connection))
 }
 
+fn Room.seat_with_key(self, key: Str) -> PlayerId? {
+  @seats.find_where(seat => sha256.constant_time_eq(seat.key, key))
+}
+
+pub fn Room.has_key(self, key: Str) -> Bool {
+  claim result == any seat in @seats { seat.key == key }
+
+  @seat_with_key(key) is not none
+}
+
 fn Room.player_at(self, connection: ConnectionId) -> PlayerId {
   @seat_of(connection) else fail Refusal.unseated
 }
@@ -272,8 +282,7 @@ pub fn Room.rejoin(edit self, key: Str, connection: ConnectionId, now: Monotonic
     if was.key != key { is_left_alone(old self, self, player) }
   }
 
-  player =
-    @seats.find_where(seat => sha256.constant_time_eq(seat.key, key)) else fail Refusal.wrong_key
+  player = @seat_with_key(key) else fail Refusal.wrong_key
   was_paused = @is_deserted()
   @seats[player].presence = :here(connection)
   @seats[player].ran_out_at = none

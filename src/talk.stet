@@ -135,7 +135,7 @@ fn attend(edit connection: Connection, ticket: Ticket, house: House) {
 fn describe(ticket: Ticket, last_seen: Int) -> Text {
   match ticket.view() {
     :lobby(names) =>
-      "In room {ticket.room_name}: {names.join(", ")}. When everyone is here, type: start"
+      "In room {ticket.room_name()}: {names.join(", ")}. When everyone is here, type: start"
     :racing(seen, deadline) => {
       seconds = max((deadline - Clock.monotonic()).ms().ceil_div(1000), 0)
       prompt = "You have {seconds.with_noun("second", "seconds")}. Type: send, done or help"
