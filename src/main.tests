@@ -1087,6 +1087,52 @@ test "the true map of a turn is held back until the race is over" with scenarios
   })
 }
 
+fn from_caption_on(map: Str) -> Text {
+  without_columns(map[(map.find_bytes("Turn ") else panic("a map has a caption"))..])
+}
+
+test "a crowded map says what it has moved, during the race and afterwards" with scenarios {
+  with_server(() => {
+    six = friends + ["dan", "eve", "fay"]
+    for name in six { _ = send(name, "join den {name}") }
+    _ = send("ann", "start")
+    for name in six {
+      _ = send(name, "send a fly jupiter\nsend b fly jupiter\nsend c fly jupiter")
+    }
+
+    var as_seen = List<Text>()
+    for _ in 1..=24 {
+      _ = receive("ann")
+      as_seen.push(from_caption_on(send("ann", "map")))
+      for name in six { _ = send(name, "done") }
+    }
+
+    expect as_seen[3] == "Turn 4. Couriers in flight are shown where you last saw them."
+    expect as_seen[6] == """
+      Turn 7. Couriers in flight are shown where you last saw them.
+      Moved to fit
+      fay/c belongs 2 rows lower
+      eve/c belongs 3 rows lower
+      eve/b belongs 2 rows lower
+      ann/c belongs 2 rows lower
+      cat/c belongs 3 rows lower
+      cat/b belongs 2 rows higher
+      """
+
+    _ = receive("ann")
+    expect from_caption_on(send("ann", "map 24"))
+      == "Turn 24. Couriers in flight are shown where they really were."
+    expect from_caption_on(send("ann", "map 6")) == """
+      Turn 6. Couriers in flight are shown where they really were.
+      Moved to fit
+      fay/c belongs 4 rows lower
+      fay/a belongs 3 rows lower
+      eve/c belongs 2 rows lower
+      fay/b belongs 3 rows higher
+      """
+  })
+}
+
 test "help and the rules are there before and after joining, and a typo is forgiven"
     with scenarios {
   with_server(() => {
