@@ -1,4 +1,7 @@
-import ./samples { Move, ann_a, play_until, send_moves, small_race, small_setup }
+import random
+import ./samples {
+  Move, PlayerCount, ann_a, full_setup, play_until, rows_under, send_moves, small_race, small_setup,
+}
 
 test "the map shows a courier where it was last seen, and the replay where it was" {
   var race = World(small_setup())
@@ -55,6 +58,60 @@ test "no label hides another, even with every courier in one place" (sky: Sky, p
   drawn = draw(setup, 1, ids.map(id => (id, point)))
   for planet in Planet.all { expect drawn.count(planet.title) == 1 }
   for id in ids { expect drawn.count(courier_name(setup, id)) == 1 }
+}
+
+// Reads a map as a player would, counting rows from the sun. A row is 20 high, and a point on the
+// line between two is in the lower.
+fn expect_true_map(map: Str, sky: Sky, turn: Int, couriers: List<(Text, Point)>) {
+  (drawing, some(rest)) = map.cut_text("\nTurn {turn}. ") else panic("a map has a caption")
+  rows = drawing.lines()
+  sun = rows.find_where(row => row.contains("(*)")) else panic("the sun isn't drawn")
+  planets = Planet.all.map(planet => (copy planet.title, sky.spot(planet, turn).point))
+
+  var misplaced = List<(Int, Int, Text)>()
+  for (name, point) in planets + couriers {
+    row = rows.find_where(it => it.contains(name)) else panic("{name} isn't drawn")
+    column = rows[row].cut_text(name).0.size
+    true_row = sun + (10 - point.y).floor_div(20)
+    if true_row > row + 1 {
+      misplaced.push((row, column, "{name} belongs {true_row - row} rows lower"))
+    } else if true_row < row - 1 {
+      misplaced.push((row, column, "{name} belongs {row - true_row} rows higher"))
+    }
+  }
+
+  expect rows_under("Moved to fit", rest) == misplaced.sorted().map(it => it.2)
+  expect rest.lines().size == if misplaced.is_empty() { 1 } else { 2 + misplaced.size }
+}
+
+test "everything on a map is within a row of its place, or the map says how far it was moved" (
+  players: PlayerCount,
+  seed: u64,
+  meeting_places: [Planet; 2],
+) {
+  var race = World(full_setup(players, seed)), rng = random.new(seed)
+  setup = race.setup
+  for turn in 1..=10 {
+    seen = Picture.of(race, rng.below(players))
+    var really = List<(Text, Point)>(), last_seen = List<(Text, Point)>()
+    for courier in copy race.couriers {
+      name = courier_name(setup, courier.id)
+      if courier.whereabouts.arrival() > turn {
+        really.push((name, courier.whereabouts.spot(setup.sky, turn).point))
+      }
+
+      sighting = seen.last_sighting(courier.id)
+      if sighting.whereabouts is :flying(flight) {
+        last_seen.push((name, flight.spot(sighting.turn).point))
+      }
+
+      if turn % 5 == 1 { race.send(courier.id, [:fly(meeting_places[rng.below(2)])]) }
+    }
+
+    race.play_turn()
+    expect_true_map(as_seen(seen), setup.sky, turn, last_seen)
+    expect_true_map(as_it_was(race, turn), setup.sky, turn, really)
+  }
 }
 
 test "the routes have the times that couriers and orders really take" {
