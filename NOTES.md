@@ -30,6 +30,8 @@
 14. The replay has every missed birthday, once.
 15. A dead network counts as being cut off within 60 seconds, and merely typing nothing never does.
 16. A key opens only its own seat in its own race, and a rematch takes nobody's replay away.
+17. Every planet and courier on a map is within one row of its place, or the map says how far it was
+    moved.
 
 ## Other rules that a player would notice
 

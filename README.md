@@ -36,7 +36,8 @@ what it's doing, and `then a get N give N` orders one. On turn 5 of that race:
       ...
 
 `help` lists the commands, `rules` explains the game, `map` draws the sky and `routes` has the flight
-times.
+times. On a crowded map, any planet or courier that's drawn 2 or more rows from its place is listed
+under "Moved to fit".
 
 If you're cut off, connect again and type the `rejoin` line that you were given. A network that goes
 dead counts as cut off within 60 seconds, and any turns that end meanwhile stand. An outage of up to

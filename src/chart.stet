@@ -9,6 +9,9 @@ import ./world { World }
 const units_per_column = 10
 const units_per_row = 20
 
+// Where a label was drawn, and the row that it would have on an empty map.
+data Placement { label: Text, row: Int, column: Int, ideal_row: Int }
+
 // The planets where they are now, and the couriers that were in flight when last seen.
 pub fn as_seen(seen: Picture) -> Text {
   var in_flight = List<(CourierId, Point)>()
@@ -22,7 +25,7 @@ pub fn as_seen(seen: Picture) -> Text {
     }
   }
 
-  "{draw(seen.setup, seen.turn(), in_flight)}\nTurn {seen.turn()}. Couriers in flight are shown where you last saw them."
+  draw(seen.setup, seen.turn(), in_flight, "where you last saw them")
 }
 
 // The sky as it really was on a turn that has been played.
@@ -34,30 +37,52 @@ pub fn as_it_was(race: World, turn: Int) -> Text {
     else => none
   })
 
-  "{draw(race.setup, turn, in_flight)}\nTurn {turn}. Couriers in flight are shown where they really were."
+  draw(race.setup, turn, in_flight, "where they really were")
 }
 
-fn draw(setup: Setup, turn: Int, in_flight: [(CourierId, Point)]) -> Text {
+fn draw(setup: Setup, turn: Int, in_flight: [(CourierId, Point)], where_shown: Str) -> Text {
   var grid = List.filled(2 * sky_radius / units_per_row + 1, List<u8>())
 
   // Dots show where each planet is going over the next two turns.
   for planet in Planet.all {
     for ahead in 1..=2 {
-      write(edit grid, setup.sky.spot(planet, turn + ahead).point, ".")
+      _ = write(edit grid, setup.sky.spot(planet, turn + ahead).point, ".")
     }
   }
 
-  write(edit grid, Point { x: 0, y: 0 }, "(*)")
+  _ = write(edit grid, Point { x: 0, y: 0 }, "(*)")
+  var placements = List<Placement>()
   for planet in Planet.all {
-    write(edit grid, setup.sky.spot(planet, turn).point, planet.title)
+    placements.push(write(edit grid, setup.sky.spot(planet, turn).point, planet.title))
   }
 
-  for (id, point) in in_flight { write(edit grid, point, courier_name(setup, id)) }
-  grid.map(row => row.utf8_lossy()).join("\n").trim_chars("\n")
+  for (id, point) in in_flight {
+    placements.push(write(edit grid, point, courier_name(setup, id)))
+  }
+
+  var lines: List<Text> = [
+    grid.map(row => row.utf8_lossy()).join("\n").trim_chars("\n"),
+    "Turn {turn}. Couriers in flight are shown {where_shown}.",
+  ]
+  lines += section("Moved to fit", moved_rows(placements))
+  lines.join("\n")
+}
+
+fn moved_rows(placements: [Placement]) -> List<List<Text>> {
+  var rows = List<List<Text>>()
+  for placed in placements.sorted_by(it => (it.row, it.column)) {
+    distance = (placed.ideal_row - placed.row).abs()
+    direction = if placed.ideal_row > placed.row { "lower" } else { "higher" }
+    if distance >= 2 {
+      rows.push([placed.label, "belongs {distance} rows {direction}"])
+    }
+  }
+
+  rows
 }
 
 // Writes a label at a point, or on the nearest row where it won't touch another.
-fn write(edit grid: List<List<u8>>, point: Point, label: Str) {
+fn write(edit grid: List<List<u8>>, point: Point, label: Str) -> Placement {
   column = (point.x + sky_radius + units_per_column / 2) / units_per_column
   ideal = (sky_radius - point.y + units_per_row / 2) / units_per_row
   var rows = List.filled_by(grid.size, row => row)
@@ -68,6 +93,7 @@ fn write(edit grid: List<List<u8>>, point: Point, label: Str) {
   edit row = grid[chosen]
   row.grow_to(column + label.size, ' ')
   for i, byte in label.bytes { row[column + i] = byte }
+  Placement { label, row: chosen, column, ideal_row: ideal }
 }
 
 fn is_clear(row: [u8], first: Int, last: Int) -> Bool {

@@ -55,7 +55,10 @@ test "the replay's map has every courier that was between planets, and no other"
 test "no label hides another, even with every courier in one place" (sky: Sky, point: Point) {
   setup = Setup { ..Setup.random(["p1", "p2", "p3", "p4", "p5", "twelveletter"], 1), sky }
   ids = World(setup).couriers.map(each => each.id)
-  drawn = draw(setup, 1, ids.map(id => (id, point)))
+  map = draw(setup, 1, ids.map(id => (id, point)), "here")
+  expect_true_map(map, sky, 1, ids.map(id => (courier_name(setup, id), point)))
+
+  drawn = map.cut_text("\nTurn 1. ").0
   for planet in Planet.all { expect drawn.count(planet.title) == 1 }
   for id in ids { expect drawn.count(courier_name(setup, id)) == 1 }
 }
