@@ -107,7 +107,13 @@ fn Model.move_on(edit self, who: Int) {
   }
 }
 
-fn Model.wait(edit self, time: Duration) {
+// Has a whole group hang up, and lets the time pass.
+fn Model.take_a_break(edit self, who: Int, time: Duration) {
+  leaving = @guests[who].group
+  for guest in reverse 0..@guests.size {
+    if @guests[guest].group == leaving { @leave(guest, has_quit: false) }
+  }
+
   _ = tasks.within(time, run_clocks)
   for group, edit it in @groups {
     if @guests.any(guest => guest.group == group and guest.ticket is not none) { continue }
@@ -143,7 +149,7 @@ test "each key opens its own seat for as long as its race is kept, whatever rema
     } else {
       who = rng.below(model.guests.size)
       match rng.below(30) {
-        0 => model.wait(35m)
+        0 => model.take_a_break(who, if rng.chance(0.5) { 35m } else { 61m })
         1..=6 => model.rejoin(who, room_name)
         7..=19 => model.leave(who, rng.chance(0.6))
         else => model.move_on(who)
