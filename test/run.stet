@@ -133,6 +133,33 @@ fn finish_every_kept_race(port: net.Port, load: Load) {
   }
 }
 
+// Each group hangs up after its race, and the next takes the same room. The replays that the server
+// keeps have to fit in its memory, and mustn't push out a paused race.
+fn play_largest_rematches(port: net.Port, load: Load) {
+  (paused_clients, paused) = start_race_with_keys(port, "paused", 3)
+  for client in paused_clients { Net.close(client) }
+
+  var finished = List<Text>()
+  for _ in 0..races_to_fill_memory {
+    (clients, rejoins) = start_race_with_keys(port, "den", 6)
+    for turn in 1..=24 { play_largest_turn(clients, turn, load) }
+    finished.push(rejoins[0])
+  }
+
+  var kept = 0
+  for rejoin in finished {
+    client = net.connect("127.0.0.1", port)
+    client.add("{rejoin}\nmap 6\n".bytes)
+    text = read_until(client, "where they really were", "no seat")
+    if text.contains("no seat") { continue }
+    check_largest_replay(text)
+    kept += 1
+  }
+
+  if kept < 10 { panic("the server kept only {kept} replays") }
+  if resume_race(port, paused) is none { panic("the paused race was lost") }
+}
+
 fn with_server<E>(port: net.Port, turn_seconds: Int, env: List<exec.EnvVar>, play: fn() fails E) {
   program = Env.get("PROGRAM") else panic("PROGRAM isn't set")
   command =
@@ -149,15 +176,43 @@ fn with_server<E>(port: net.Port, turn_seconds: Int, env: List<exec.EnvVar>, pla
   if exec.stop(server, :term, 10s) is not :exited(0) { panic("the server didn't stop cleanly") }
 }
 
+fn next_port(port: net.Port) -> net.Port {
+  net.Port.of(port.number() + 1) else panic("PORT is too high")
+}
+
 fn main() {
   port = settings.port("PORT") else panic("PORT isn't set")
   small_machine = exec.EnvVar { name: "STET_MEMORY", value: "40M" }
-  for load in Load.all {
-    with_server(port, 600, [], () => play_largest_races(port, load))
-    with_server(port, 600, [small_machine], () => finish_every_kept_race(port, load))
-  }
+  (second_port, third_port) = (next_port(port), next_port(next_port(port)))
+  _ = tasks.all(
+    () => {
+      for load in Load.all {
+        with_server(port, 600, [], () => play_largest_races(port, load))
+      }
 
-  with_server(port, 600, [small_machine], () => desert_largest_races(port))
+      with_server(port, 600, [small_machine], () => desert_largest_races(port))
+    },
+    () => {
+      for load in Load.all {
+        with_server(
+          second_port,
+          600,
+          [small_machine],
+          () => finish_every_kept_race(second_port, load),
+        )
+      }
+    },
+    () => {
+      for load in Load.all {
+        with_server(
+          third_port,
+          600,
+          [small_machine],
+          () => play_largest_rematches(third_port, load),
+        )
+      }
+    },
+  )
 
   // The real clock brings the next board, though nobody types.
   with_server(port, 2, [], () => {
