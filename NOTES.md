@@ -5,10 +5,6 @@
 - Should a full server refuse a rematch, to save a replay? A rematch needs a room of its own, so a full
   server makes space as it does for any new room. The race that it forgets may be the old one of that
   name, if nobody is at it. I took rule 16 to allow that, since a full server may forget such a race.
-- Should a distant player wait to hear of a missed birthday? The ticket says "when that happens, tell
-  every player", but telling them all at once breaks rule 1: the row, or the lack of one, would show
-  whether a far-off rival had just delivered. So the news travels from the recipient's planet, as a
-  delivery's does, and the row and the mark wait for it. All six of the ticket's cases hold that way.
 
 ## Rules that must always hold
 
@@ -51,6 +47,16 @@ The owner has settled these:
 - In the News and the replay, a missed birthday comes after the other rows of its turn, and two of one
   turn go in the order of the list of birthdays. It's in one turn's News only, though `look` and
   `rejoin` repeat it as they do the other rows.
+- A distant player waits for the news of a missed birthday, which travels from the recipient's planet.
+- A player who's cut off is waited for until a turn's time runs out, however little of it is left, and
+  then not again until they rejoin.
+- Only a player who wasn't done is warned of a late `done`. One who was, and repeats it just after the
+  turn ends, is done with the new turn.
+- An errand's gain and rank don't allow for a rival who has the recipient's other card.
+- Homes are drawn at random and aren't equal: the inner planets get their news sooner, and the outer
+  ones get nothing in return.
+- A server that has all the connections that it can hold turns away a `rejoin` too, even if the seat's
+  old connection is one of them.
 
 SPEC.md is a short brief, so the rest are the programmer's choices:
 
@@ -79,12 +85,11 @@ SPEC.md is a short brief, so the rest are the programmer's choices:
   the turn, up to a second after its deadline, and include their last instant. They start again each
   time that the clock ends a turn without the player, even if their last `done` was refused.
 - A race always lasts all 24 turns, since ending early would tell everyone that the cards were gone.
-- Homes are drawn at random and aren't equal: the inner planets get their news sooner.
 - Equal scores share the win.
 - There's no chat, and no notice of who is done or has left a race, since those would outrun the news.
 - Anyone who knows a room's name can join it until its race starts. Leaving before then frees the seat.
-- A player who's cut off is waited for until a turn's time runs out, and then not again until they
-  rejoin. One who quits isn't waited for. Their couriers carry on, and their score counts.
+- A player who quits isn't waited for. If they quit or are cut off, their couriers carry on, and their
+  score counts.
 - A dead network ends a connection that hasn't joined, too. Outages that are only a few seconds apart
   may count as one long one.
 - A player who has quit can still rejoin while the race is kept. That takes their `quit` back.
