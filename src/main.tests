@@ -2,36 +2,25 @@
 import tasks
 import server/scenarios { checkpoint, close, send_sigterm, wait, write_bytes }
 import ./samples { rows_under, without_columns }
-
-fn with_server(scenario: fn()) {
-  scenarios.run(main, settings: ["--listen", "127.0.0.1:8090", "--seed", "1"], scenario)
+import ./scenes/players {
+  accepted, end_turn, end_turns, friends, receive, send, six_friends, start_race,
+  start_race_with_keys,
 }
 
-// Sends a line on the named connection, and returns what arrives within a second.
-fn send(player: Str, line: Str) -> Text { write_bytes(player, "{line}\n", 1s).bytes().utf8_lossy() }
-
-fn receive(player: Str) -> Text { write_bytes(player, "", 1s).bytes().utf8_lossy() }
-
-const friends: List<Text> = ["ann", "bob", "cat"]
-
-// Starts a race, and leaves nothing unread. This seed puts Ann on Jupiter, Bob on Earth and Cat on
-// Mars, where card 2 is waiting for Wren's birthday on Neptune on turn 7.
-fn start_race() { _ = start_race_with_keys() }
-
-// Returns each player's `rejoin` command.
-fn start_race_with_keys() -> List<Text> {
-  rejoins = friends.map(
-    name => send(name, "join den {name}").lines()[3].words().list().last_items(3).join(" ")
-  )
-  _ = send("ann", "start")
-  for name in friends { _ = receive(name) }
-  rejoins
+// Runs the server with `--seed 1`. Its turns have their usual length, unless one is given.
+fn with_server(turn_seconds: Int? = none, scenario: fn()) {
+  var settings: List<Text> = ["--listen", "127.0.0.1:8090", "--seed", "1"]
+  if turn_seconds is some(seconds) { settings += ["--turn-seconds", "{seconds}"] }
+  scenarios.run(main, settings: settings, scenario)
 }
 
-// Has everyone end the turn, and returns what each is then sent.
-fn end_turn() -> List<Text> {
-  replies = friends.map(name => send(name, "done"))
-  List.filled_by(friends.size, i => replies[i] + receive(friends[i]))
+test "a player who joins is welcomed, given a key, and told who is there" with scenarios {
+  with_server(() => {
+    lines = send("ann", "join den ann").lines()
+    expect lines.size == 5 and lines[0] == "BIRTHDAY POST TO NEPTUNE"
+    expect lines[3].starts_with("If you're cut off during the race, type: rejoin den ")
+    expect lines[4] == "In room den: ann. When everyone is here, type: start"
+  })
 }
 
 test "friends see each other come and go, but not those in other rooms" with scenarios {
@@ -81,12 +70,12 @@ test "a race needs three players, and takes nobody once it has started" with sce
 test "a turn ends when everyone who's left is done" with scenarios {
   with_server(() => {
     start_race()
-    expect send("ann", "done\ndone") == "You're done with this turn.\n".repeat(2)
-    expect send("bob", "done") == "You're done with this turn.\n"
+    expect send("ann", "done\ndone") == accepted.repeat(2)
+    expect send("bob", "done") == accepted
     expect receive("cat") == ""
     expect send("cat", "quit") == "Goodbye.\n"
     expect receive("ann").contains("Turn 2 of 24")
-    expect send("ann", "done") == "You're done with this turn.\n"
+    expect send("ann", "done") == accepted
     expect send("bob", "done").contains("Turn 3 of 24")
   })
 }
@@ -452,14 +441,13 @@ test "a then is refused as a send is, and so is a list of errands" with scenario
     expect send("ann", line).ends_with("First take a seat: join ROOM NAME\n")
     _ = send("dan", "join attic dan")
     expect send("dan", line) == "The race hasn't started yet.\n"
-    for name in friends { _ = send(name, "join den {name}") }
-    _ = send("ann", "start")
+    start_race()
     expect send("ann", "then a get 27") == "There's no card with that number.\n"
     expect send("ann", line.replace(" a", " d")) == "Your couriers are a, b and c.\n"
     _ = send("ann", "send a{" get 2".repeat(8)}")
     expect send("ann", line) == "An order has at most 8 steps.\n"
     expect send("ann", "then a get 27") == "An order has at most 8 steps.\n"
-    for _ in 1..=24 { _ = end_turn() }
+    _ = end_turns(24)
     expect send("ann", line) == "The race is over.\n"
   })
 }
@@ -545,12 +533,6 @@ test "players who add steps and ask for errands at the same time each get their 
     for name in friends { _ = send(name, "cancel a") }
     expect simulate(only: [], () => tasks.map(friends, name => send(name, typed))) == alone
   })
-}
-
-// Ends several turns, and returns what each player is sent after the last.
-fn end_turns(count: Int) -> List<Text> {
-  for _ in 1..count { _ = end_turn() }
-  end_turn()
 }
 
 test "every replay has each missed birthday, with when its news came" with scenarios {
@@ -659,27 +641,16 @@ test "a missed birthday comes after the rest of its turn, and a late card still 
 
 test "birthdays that are missed on one turn are told in the order of their list" with scenarios {
   with_server(() => {
-    six = friends + ["dan", "eve", "fay"]
-    for name in six { _ = send(name, "join den {name}") }
-    _ = send("ann", "start")
-    var screens = List<Text>()
-    for _ in 1..=24 {
-      for name in six {
-        _ = receive(name)
-        _ = send(name, "done")
-      }
-
-      screens.push(receive("cat"))
-    }
-
-    expect screens[13].contains("Turn 15 of 24")
-    expect news(screens[13]).last_items(2) == [
+    start_race(six_friends)
+    board = end_turns(14, six_friends)[2]
+    expect board.contains("Turn 15 of 24")
+    expect news(board).last_items(2) == [
       "turn 14 Uma on Mercury got no card on the day",
       "turn 14 Otto on Earth got no card on the day",
     ]
 
     // That holds in the replay too, even if the second was heard of first.
-    expect rows_under("Turn 11", screens[23]) == [
+    expect rows_under("Turn 11", end_turns(10, six_friends)[2]) == [
       "turn 13 Xavi on Uranus got no card on the day",
       "turn 12 Zeke on Venus got no card on the day",
     ]
@@ -704,25 +675,17 @@ test "a turn ends on time without a quiet player, and their orders are still sen
   })
 }
 
-fn with_quick_turns(scenario: fn()) {
-  scenarios.run(
-    main,
-    settings: ["--listen", "127.0.0.1:8090", "--seed", "1", "--turn-seconds", "20"],
-    scenario,
-  )
-}
-
-// Has Ann and Bob finish a quick turn, and returns as soon as the clock has ended it without Cat.
+// Has Ann and Bob finish a turn of 20 seconds, and returns as soon as the clock has ended it
+// without Cat.
 fn run_out_of_time() {
   for name in ["ann", "bob"] { _ = send(name, "done") }
   for name in friends { expect write_bytes(name, "", 25s).bytes().contains("=====") }
 }
 
-const accepted = "You're done with this turn.\n"
 const too_late = "Turn 1 had already run out of time. To end turn 2, type done again.\n"
 
 test "a done that just misses the deadline is refused, and the next one counts" with scenarios {
-  with_quick_turns(() => {
+  with_server(turn_seconds: 20, () => {
     start_race()
     run_out_of_time()
     wait(each(1s, 4s))
@@ -733,7 +696,7 @@ test "a done that just misses the deadline is refused, and the next one counts" 
 }
 
 test "a late done is refused even if everyone types at the same time" with scenarios {
-  with_quick_turns(() => {
+  with_server(turn_seconds: 20, () => {
     start_race()
     run_out_of_time()
     replies = simulate(only: [], () => tasks.map(friends, name => send(name, "done")))
@@ -742,7 +705,7 @@ test "a late done is refused even if everyone types at the same time" with scena
 }
 
 test "a done counts once five seconds have passed" with scenarios {
-  with_quick_turns(() => {
+  with_server(turn_seconds: 20, () => {
     start_race()
     run_out_of_time()
     for name in ["ann", "bob"] { _ = send(name, "done") }
@@ -753,7 +716,7 @@ test "a done counts once five seconds have passed" with scenarios {
 }
 
 test "a done counts after a rejoin" with scenarios {
-  with_quick_turns(() => {
+  with_server(turn_seconds: 20, () => {
     rejoins = start_race_with_keys()
     run_out_of_time()
     if each(false, true) { close("cat") }
@@ -766,7 +729,7 @@ test "a done counts after a rejoin" with scenarios {
 
 test "late orders are for the new turn, and a refused done is private and moves no deadline"
     with scenarios {
-  with_quick_turns(() => {
+  with_server(turn_seconds: 20, () => {
     start_race()
     run_out_of_time()
     expect send("cat", "send a get 2\nsend b get 14\ncancel b").contains("turn 2  hears your order")
@@ -783,9 +746,9 @@ test "late orders are for the new turn, and a refused done is private and moves 
 }
 
 test "a done that just misses the last turn is told that the race is over" with scenarios {
-  with_quick_turns(() => {
+  with_server(turn_seconds: 20, () => {
     start_race()
-    for _ in 1..24 { _ = end_turn() }
+    _ = end_turns(23)
     run_out_of_time()
     expect send("cat", "done\ndone") == "The race is over.\n".repeat(2)
   })
@@ -797,7 +760,7 @@ test "a player who's cut off is waited for once, and can come back" with scenari
     _ = send("cat", "send a get 2")
     close("cat")
     _ = send("ann", "done")
-    expect send("bob", "done") == "You're done with this turn.\n"
+    expect send("bob", "done") == accepted
 
     wait(180s)
     expect send("ann", "done").contains("Turn 2 of 24")
@@ -807,7 +770,7 @@ test "a player who's cut off is waited for once, and can come back" with scenari
     expect board.contains("Turn 3 of 24: cat's post office")
     expect board.contains("turn 1  cat/a collected card 2")
     _ = send("ann", "done")
-    expect send("bob", "done") == "You're done with this turn.\n"
+    expect send("bob", "done") == accepted
   })
 }
 
@@ -931,23 +894,15 @@ test "a race pauses while nobody is connected, and is forgotten after an hour" w
   })
 }
 
-test "a race is kept for a player who's away, after the others have quit" with scenarios {
+test "a race is kept for a player who's away after the others quit, however many turns they miss"
+    with scenarios {
   with_server(() => {
     rejoins = start_race_with_keys()
     close("cat")
-    wait(181s)
+    missed = each(1, 3)
+    for _ in 0..missed { wait(181s) }
     for name in ["ann", "bob"] { _ = send(name, "quit") }
-    expect send("cat", rejoins[2]).contains("Turn 2 of 24: cat's post office")
-  })
-}
-
-test "a race is kept for a player who's away, however many turns they miss" with scenarios {
-  with_server(() => {
-    rejoins = start_race_with_keys()
-    close("cat")
-    for _ in 0..3 { wait(181s) }
-    for name in ["ann", "bob"] { _ = send(name, "quit") }
-    expect send("cat", rejoins[2]).contains("Turn 4 of 24: cat's post office")
+    expect send("cat", rejoins[2]).contains("Turn {missed + 1} of 24: cat's post office")
   })
 }
 
@@ -1075,14 +1030,13 @@ test "the true map of a turn is held back until the race is over" with scenarios
   with_server(() => {
     start_race()
     _ = send("cat", "send a get 2 give 2")
-    _ = end_turn()
-    _ = end_turn()
+    _ = end_turns(2)
     expect send("ann", "map 2") == "What really happened is shown after the race.\n"
     expect send("ann", "map").contains("Turn 3.") and not send("ann", "map").contains("cat/a")
     expect send("ann", "routes").contains("setting off on turn 3\n")
     expect send("ann", "routes 25") == "The turns go from 1 to 24.\n"
 
-    for _ in 3..=24 { _ = end_turn() }
+    _ = end_turns(22)
     expect send("ann", "map 2").contains("cat/a")
   })
 }
@@ -1093,18 +1047,15 @@ fn from_caption_on(map: Str) -> Text {
 
 test "a crowded map says what it has moved, during the race and afterwards" with scenarios {
   with_server(() => {
-    six = friends + ["dan", "eve", "fay"]
-    for name in six { _ = send(name, "join den {name}") }
-    _ = send("ann", "start")
-    for name in six {
+    start_race(six_friends)
+    for name in six_friends {
       _ = send(name, "send a fly jupiter\nsend b fly jupiter\nsend c fly jupiter")
     }
 
     var as_seen = List<Text>()
     for _ in 1..=24 {
-      _ = receive("ann")
       as_seen.push(from_caption_on(send("ann", "map")))
-      for name in six { _ = send(name, "done") }
+      _ = end_turn(six_friends)
     }
 
     expect as_seen[3] == "Turn 4. Couriers in flight are shown where you last saw them."
@@ -1119,7 +1070,6 @@ test "a crowded map says what it has moved, during the race and afterwards" with
       cat/b belongs 2 rows higher
       """
 
-    _ = receive("ann")
     expect from_caption_on(send("ann", "map 24"))
       == "Turn 24. Couriers in flight are shown where they really were."
     expect from_caption_on(send("ann", "map 6")) == """
