@@ -8,104 +8,10 @@ import ./scenes/players {
 }
 
 // Runs the server with `--seed 1`. Its turns have their usual length, unless one is given.
-fn with_server(turn_seconds: Int? = none, scenario: fn()) {
+pub fn with_server(turn_seconds: Int? = none, scenario: fn()) {
   var settings: List<Text> = ["--listen", "127.0.0.1:8090", "--seed", "1"]
   if turn_seconds is some(seconds) { settings += ["--turn-seconds", "{seconds}"] }
   scenarios.run(main, settings: settings, scenario)
-}
-
-test "a player who joins is welcomed, given a key, and told who is there" with scenarios {
-  with_server(() => {
-    lines = send("ann", "join den ann").lines()
-    expect lines.size == 5 and lines[0] == "BIRTHDAY POST TO NEPTUNE"
-    expect lines[3].starts_with("If you're cut off during the race, type: rejoin den ")
-    expect lines[4] == "In room den: ann. When everyone is here, type: start"
-  })
-}
-
-test "friends see each other come and go, but not those in other rooms" with scenarios {
-  with_server(() => {
-    expect receive("ann").starts_with("BIRTHDAY POST TO NEPTUNE\n")
-    expect send("ann", "JOIN den Ann\r").lines()[1].starts_with("In room den: ann.")
-    expect send("bob", "join den bob").contains("In room den: ann, bob.")
-    expect send("cat", "join attic cat").contains("In room attic: cat.")
-    expect receive("ann").starts_with("In room den: ann, bob.")
-
-    close("bob")
-    expect receive("ann").starts_with("In room den: ann.")
-  })
-}
-
-test "a name has to be plain, and new to the room" with scenarios {
-  with_server(() => {
-    _ = send("ann", "join den ann")
-    expect send("bob", "join den ann").ends_with("already has that name.\n")
-    expect send("bob", "join den b\u{1b}[2J") == "A name is 1 to 12 letters or digits.\n"
-    expect send("bob", "join den abcdefghijklm") == "A name is 1 to 12 letters or digits.\n"
-    expect send("bob", "join den bob").lines()[1].starts_with("In room den: ann, bob.")
-  })
-}
-
-test "of seven who join at once, six get a seat" with scenarios {
-  with_server(() => {
-    replies = simulate(only: [], () => tasks.map_index(7, i => send("p{i}", "join den p{i}")))
-    expect replies.count(reply => reply.contains("In room den")) == 6
-    expect replies.count(reply => reply.ends_with("That room is full.\n")) == 1
-  })
-}
-
-test "a race needs three players, and takes nobody once it has started" with scenarios {
-  with_server(() => {
-    expect send("ann", "start").ends_with("First take a seat: join ROOM NAME\n")
-    _ = send("ann", "join den ann")
-    expect send("ann", "done") == "The race hasn't started yet.\n"
-    expect send("bob", "join den bob\nstart").ends_with("A race needs at least 3 players.\n")
-    expect send("cat", "join den cat\nstart").contains("Turn 1 of 24: cat's post office")
-    expect receive("ann").contains("Turn 1 of 24: ann's post office")
-    expect send("dan", "join den dan").ends_with("has already started.\n")
-    expect send("ann", "start").ends_with("has already started.\n")
-  })
-}
-
-test "a turn ends when everyone who's left is done" with scenarios {
-  with_server(() => {
-    start_race()
-    expect send("ann", "done\ndone") == accepted.repeat(2)
-    expect send("bob", "done") == accepted
-    expect receive("cat") == ""
-    expect send("cat", "quit") == "Goodbye.\n"
-    expect receive("ann").contains("Turn 2 of 24")
-    expect send("ann", "done") == accepted
-    expect send("bob", "done").contains("Turn 3 of 24")
-  })
-}
-
-test "players who finish at the same time end just one turn" with scenarios {
-  with_server(() => {
-    start_race()
-    replies =
-      simulate(only: [], () => tasks.map(friends, name => send(name, "done") + receive(name)))
-    expect replies.all(reply => reply.count("===== Turn") == 1 and reply.contains("Turn 2 of 24"))
-  })
-}
-
-test "a race has 24 turns, and ends with a replay for everyone" with scenarios {
-  with_server(() => {
-    start_race()
-    _ = send("cat", "send a get 2 give 2")
-    for turn in 2..=24 {
-      expect end_turn().all(reply => reply.contains("Turn {turn} of 24"))
-    }
-
-    for reply in end_turn() {
-      expect reply.contains("The race is over.")
-      expect reply.contains("order for cat/a: get 2 give 2\n")
-      expect reply.contains("cat/a delivered card 2 for Wren: first, on the day, +20\n")
-      expect reply.contains("The winner is cat!\n")
-    }
-
-    expect send("ann", "done") == "The race is over.\n"
-  })
 }
 
 test "rivals are told nothing of an order, and hear of its effects later" with scenarios {
@@ -657,103 +563,6 @@ test "birthdays that are missed on one turn are told in the order of their list"
   })
 }
 
-test "a turn ends on time without a quiet player, and their orders are still sent" with scenarios {
-  with_server(() => {
-    start_race()
-    _ = send("cat", "send a get 2")
-    _ = send("ann", "done")
-    wait(170s)
-    expect receive("ann") == ""
-
-    wait(10s)
-    expect receive("cat").contains("cat/a collected card 2")
-    expect receive("ann").ends_with("You have 180 seconds. Type: send, done or help\n")
-
-    // The race runs to its end even if nobody types again.
-    for _ in 2..=24 { wait(181s) }
-    expect receive("ann").contains("The race is over.")
-  })
-}
-
-// Has Ann and Bob finish a turn of 20 seconds, and returns as soon as the clock has ended it
-// without Cat.
-fn run_out_of_time() {
-  for name in ["ann", "bob"] { _ = send(name, "done") }
-  for name in friends { expect write_bytes(name, "", 25s).bytes().contains("=====") }
-}
-
-const too_late = "Turn 1 had already run out of time. To end turn 2, type done again.\n"
-
-test "a done that just misses the deadline is refused, and the next one counts" with scenarios {
-  with_server(turn_seconds: 20, () => {
-    start_race()
-    run_out_of_time()
-    wait(each(1s, 4s))
-    expect friends.map(name => send(name, "done")) == [accepted, accepted, too_late]
-    expect send("cat", "look").contains("Turn 2 of 24")
-    expect send("cat", "done").contains("Turn 3 of 24")
-  })
-}
-
-test "a late done is refused even if everyone types at the same time" with scenarios {
-  with_server(turn_seconds: 20, () => {
-    start_race()
-    run_out_of_time()
-    replies = simulate(only: [], () => tasks.map(friends, name => send(name, "done")))
-    expect replies == [accepted, accepted, too_late]
-  })
-}
-
-test "a done counts once five seconds have passed" with scenarios {
-  with_server(turn_seconds: 20, () => {
-    start_race()
-    run_out_of_time()
-    for name in ["ann", "bob"] { _ = send(name, "done") }
-    wait(each(5s, 7s))
-    reply = send("cat", "done")
-    expect reply.starts_with(accepted) and reply.contains("Turn 3 of 24")
-  })
-}
-
-test "a done counts after a rejoin" with scenarios {
-  with_server(turn_seconds: 20, () => {
-    rejoins = start_race_with_keys()
-    run_out_of_time()
-    if each(false, true) { close("cat") }
-    _ = send("laptop", rejoins[2])
-    expect send("laptop", "done") == accepted
-    _ = send("ann", "done")
-    expect send("bob", "done").contains("Turn 3 of 24")
-  })
-}
-
-test "late orders are for the new turn, and a refused done is private and moves no deadline"
-    with scenarios {
-  with_server(turn_seconds: 20, () => {
-    start_race()
-    run_out_of_time()
-    expect send("cat", "send a get 2\nsend b get 14\ncancel b").contains("turn 2  hears your order")
-    wait(3s)
-    expect send("cat", "done") == too_late
-    wait(13s)
-    expect (receive("ann"), receive("bob")) == ("", "")
-    wait(2s)
-    board = receive("cat")
-    expect board.contains("card 2 with cat/a") and board.contains("card 14 on Mars")
-    expect send("cat", "done")
-      == "Turn 2 had already run out of time. To end turn 3, type done again.\n"
-  })
-}
-
-test "a done that just misses the last turn is told that the race is over" with scenarios {
-  with_server(turn_seconds: 20, () => {
-    start_race()
-    _ = end_turns(23)
-    run_out_of_time()
-    expect send("cat", "done\ndone") == "The race is over.\n".repeat(2)
-  })
-}
-
 test "a player who's cut off is waited for once, and can come back" with scenarios {
   with_server(() => {
     rejoins = start_race_with_keys()
@@ -771,43 +580,6 @@ test "a player who's cut off is waited for once, and can come back" with scenari
     expect board.contains("turn 1  cat/a collected card 2")
     _ = send("ann", "done")
     expect send("bob", "done") == accepted
-  })
-}
-
-test "nothing that one player does puts off the end of a turn" with scenarios {
-  with_server(() => {
-    rejoins = start_race_with_keys()
-    _ = send("ann", "done")
-    _ = send("bob", "done")
-    wait(100s)
-    match each("rejoin", "drop and rejoin", "type") {
-      "rejoin" => _ = send("laptop", rejoins[2])
-      "drop and rejoin" => {
-        close("cat")
-        _ = send("cat", rejoins[2])
-      }
-      else => _ = send("cat", "send a get 2\ncancel a\nlook\nstart")
-    }
-
-    wait(70s)
-    expect receive("ann") == ""
-    wait(10s)
-    expect receive("ann").contains("Turn 2 of 24")
-  })
-}
-
-test "nothing that one player does changes which of the others are done" with scenarios {
-  with_server(() => {
-    rejoins = start_race_with_keys()
-    _ = send("bob", "done")
-    _ = send("cat", "done")
-    _ = match each("rejoin", "type") {
-      "rejoin" => send("laptop", rejoins[2])
-      else => send("cat", "send a get 2\ncancel a\nsend b stop\nstart")
-    }
-
-    expect receive("ann") == ""
-    expect send("ann", "done").contains("Turn 2 of 24")
   })
 }
 
@@ -916,20 +688,6 @@ test "a rejoin ends a paused turn that nobody is still playing" with scenarios {
 
     _ = send("cat", "quit")
     expect send("ann", rejoins[0]).contains("Turn 2 of 24")
-  })
-}
-
-test "each room has its own clock" with scenarios {
-  with_server(() => {
-    start_race()
-    wait(60s)
-    for name in ["dan", "eve", "fay"] { _ = send(name, "join attic {name}") }
-    _ = send("dan", "start")
-
-    wait(120s)
-    expect receive("ann").contains("Turn 2 of 24") and receive("dan") == ""
-    wait(60s)
-    expect receive("dan").contains("Turn 2 of 24")
   })
 }
 
