@@ -6,6 +6,7 @@ import ./scenes/players {
   accepted, end_turn, end_turns, friends, receive, send, six_friends, start_race,
   start_race_with_keys,
 }
+import ./scenes/whole_race { play_race }
 
 // Runs the server with `--seed 1`. Its turns have their usual length, unless one is given.
 pub fn with_server(turn_seconds: Int? = none, scenario: fn()) {
@@ -96,266 +97,6 @@ test "no reply changes because a rival has quit, is done, or gave an order that 
     with scenarios {
   secret = each("quit", "done", "send a give 2", "then a give 2", "send a get 2\ncancel a")
   expect first_noticed([], (2, secret), 24) is none
-}
-
-test "an order names a real card, and can be canceled until the turn ends" with scenarios {
-  with_server(() => {
-    start_race()
-    expect send("cat", "send a get 27") == "There's no card with that number.\n"
-    expect send("cat", "send a get 2\ncancel a").ends_with("order for a won't be sent.\n")
-    _ = send("cat", "send b get 26")
-    expect send("bob", "cancel b").starts_with("You haven't given that courier an order")
-
-    board = end_turn()[2]
-    expect board.contains("card 2 on Mars") and board.contains("card 26 with cat/b")
-    expect send("cat", "cancel b").starts_with("You haven't given that courier an order")
-  })
-}
-
-test "each courier keeps its own order" with scenarios {
-  with_server(() => {
-    start_race()
-    _ = send("cat", "send a get 2\nsend b get 14\nsend c get 20\nsend a get 26")
-    board = end_turn()[2]
-    expect ["26 with cat/a", "14 with cat/b", "20 with cat/c", "card 2 on Mars"].all(
-      place => board.contains(place)
-    )
-  })
-}
-
-// `replies` has one for each line that was typed, and `replay` is Ann's.
-data Played { replies: List<Text>, replay: Text }
-
-// Plays a whole race, in which these players type these orders on these turns.
-fn play_race(orders: [(Int, Text, Text)]) -> Played {
-  var replies = List<Text>(), replay = ""
-  with_server(() => {
-    start_race()
-    for turn in 1..=24 {
-      for (when, name, line) in orders {
-        if when == turn { replies.push(without_columns(send(name, line))) }
-      }
-
-      replay = end_turn()[0]
-    }
-  })
-
-  Played { replies, replay: without_columns(replay) }
-}
-
-// What the replay says that a courier did, with the turn of each.
-fn Played.deeds_of(self, courier: Str) -> List<Text> {
-  var turn = "", deeds = List<Text>()
-  for line in @replay.lines() {
-    if line.strip_prefix("Turn ") is some(number) { turn = number }
-    if line.cut_text(" {courier} ").1 is some(deed) { deeds.push("{turn} {deed}") }
-  }
-
-  deeds
-}
-
-test "a courier doesn't fly back for a card that it has delivered" with scenarios {
-  played =
-    play_race([(1, "cat", "send a get 2 give 2"), (5, "cat", "send a get 2 give 2 get 7 give 7")])
-  expect played.replies[1].lines()[2..] == [
-    "turn 4 lands on Neptune",
-    "turn 7 delivers card 2 (on the day)",
-    "turn 8 hears your order, can't get 2 (the card has gone), can't give 2 (the card isn't aboard), collects card 7",
-    "turn 11 lands on Saturn, delivers card 7 (on the day)",
-  ]
-  expect played.replay.contains("\ncat of Mars 30\n")
-}
-
-test "a courier doesn't turn around for a card that it has found gone" with scenarios {
-  played = play_race([
-    (1, "cat", "send a get 2 give 2"),
-    (1, "bob", "send a get 2 get 6 give 6"),
-    (4, "bob", "send a get 2 get 6 give 6 get 12 give 12"),
-  ])
-  expect played.replies[2].lines()[2..] == [
-    "turn 3 lands on Mars, can't get 2 (the card has gone)",
-    "turn 6 hears your order, can't get 2 (the card has gone)",
-    "turn 9 lands on Jupiter, collects card 6",
-    "turn 16 lands on Uranus, delivers card 6 (7 turns late), collects card 12",
-    "turn 20 lands on Mars, delivers card 12 (6 turns late)",
-  ]
-  expect played.replay.contains("""
-    Turn 6
-    secret bob/a heard the order of turn 4
-    secret bob/a couldn't get 2: the card has gone
-    Turn 7
-    """)
-  expect played.deeds_of("bob/a").filter(deed => deed.contains("landed"))
-    == ["3 landed on Mars", "9 landed on Jupiter", "16 landed on Uranus", "20 landed on Mars"]
-  expect played.deeds_of("bob/a").last()?.starts_with("20 delivered card 12 ") == true
-}
-
-test "a courier doesn't know what its owner's other couriers have delivered" with scenarios {
-  played = play_race([
-    (1, "cat", "send a get 2 give 2"),
-    (1, "cat", "send b fly neptune"),
-    (5, "cat", "send b get 2"),
-  ])
-  expect played.deeds_of("cat/b").last_items(4) == [
-    "8 heard the order of turn 5",
-    "8 set off for Mars, due on turn 16",
-    "16 landed on Mars",
-    "16 couldn't get 2: the card has gone",
-  ]
-}
-
-test "a courier goes back for a card that it had no space for" with scenarios {
-  played = play_race([(1, "cat", "send a get 2 get 14 get 20 give 2 get 20 give 20")])
-  expect played.deeds_of("cat/a")[3..] == [
-    "1 couldn't get 20: its bag is full",
-    "1 set off for Neptune, due on turn 4",
-    "4 landed on Neptune",
-    "7 delivered card 2 for Wren: first, on the day, +20",
-    "7 set off for Mars, due on turn 15",
-    "15 landed on Mars",
-    "15 collected card 20 for Greta on Mars",
-    "15 set off for Jupiter, due on turn 20",
-    "20 landed on Jupiter",
-    "20 delivered card 20 for Greta: first, 1 turn late, +5",
-  ]
-  expect played.replay.contains("\ncat of Mars 25\n")
-}
-
-test "a then adds an errand, and is secret until the replay" with scenarios {
-  played = play_race([(1, "cat", "send a get 2 give 2"), (5, "cat", "then a get 7 give 7")])
-  expect played.replies[1] == """
-    Order for a: then get 7 give 7
-    Courier a, if nobody beats it to a card
-    turn 4 lands on Neptune
-    turn 7 delivers card 2 (on the day)
-    turn 8 hears your order, collects card 7
-    turn 11 lands on Saturn, delivers card 7 (on the day)
-    """
-  expect played.replay.contains("\nTurn 5\nsecret order for cat/a: then get 7 give 7\n")
-  expect played.replay.contains("\ncat of Mars 30\n")
-}
-
-// The orders of turns 9 and 10 both reach the courier on turn 11.
-fn play_orders_that_arrive_together(first: Text, second: Text) -> Played {
-  play_race([(1, "cat", "send a fly neptune fly mars"), (9, "cat", first), (10, "cat", second)])
-}
-
-test "orders that arrive together are each heard, in the order sent" with scenarios {
-  played = play_orders_that_arrive_together("then a get 14", "then a give 14")
-  expect played.replies[2].lines()[2..].last_items(3) == [
-    "turn 11 hears your order",
-    "turn 12 lands on Mars, collects card 14",
-    "turn 17 lands on Earth, delivers card 14 (2 turns late)",
-  ]
-  deeds = played.deeds_of("cat/a").last_items(7)
-  expect deeds[..3]
-    == ["11 heard the order of turn 9", "11 heard the order of turn 10", "12 landed on Mars"]
-  expect deeds[3].starts_with("12 collected card 14 ")
-  expect deeds[6].starts_with("17 delivered card 14 ") and deeds[6].ends_with("+5")
-}
-
-test "an order isn't heard if a send that arrives with it replaces it" with scenarios {
-  played = play_orders_that_arrive_together("then a get 14", "send a get 20 give 20")
-  expect played.deeds_of("cat/a").filter(deed => deed.contains("heard"))
-    == ["1 heard the order of turn 1", "11 heard the order of turn 10"]
-  expect not played.replay.contains("card 14")
-  expect played.replay.contains("\ncat of Mars 10\n")
-}
-
-test "a then adds to a send that arrives with it" with scenarios {
-  played = play_orders_that_arrive_together("send a get 20", "then a give 20")
-  expect played.deeds_of("cat/a").filter(deed => deed.starts_with("11 heard"))
-    == ["11 heard the order of turn 9", "11 heard the order of turn 10"]
-  expect played.replay.contains("\ncat of Mars 10\n")
-}
-
-test "a then lengthens this turn's order up to 8 steps, and cancel takes it back" with scenarios {
-  played = play_race([
-    (1, "cat", "send a get 2 give 2"),
-    (1, "cat", "then a get 7 give 7 get 11 give 11"),
-    (1, "cat", "then a get 26 give 26 fly mars"),
-    (1, "cat", "then a fly mars"),
-    (1, "cat", "errands a"),
-    (2, "cat", "then a get 26 give 26"),
-    (2, "cat", "cancel a"),
-  ])
-  six_steps = "Order for a: get 2 give 2 get 7 give 7 get 11 give 11"
-  expect played.replies[1].lines()[0] == six_steps
-  expect played.replies[2] == "An order has at most 8 steps."
-  expect played.replies[3].lines()[0] == "{six_steps} fly mars"
-  expect played.replies[4] == "An order has at most 8 steps."
-  expect played.replies[5].lines().last_items(2) == [
-    "turn 17 lands on Mars, delivers card 11 (3 turns late), collects card 26",
-    "never the race ends before it can give 26",
-  ]
-  expect not played.replay.contains("card 26")
-  expect played.replay.contains("\ncat of Mars 35\n")
-}
-
-test "a lengthened order keeps its kind, until a send or a cancel" with scenarios {
-  with_server(() => {
-    start_race()
-    (earlier, whole) = each(
-      ("then a get 2", "then get 2 fly mars"),
-      ("send a stop", "fly mars"),
-      ("then a get 2\nsend a get 14", "get 14 fly mars"),
-      ("send a get 2\nthen a give 2\ncancel a", "then fly mars"),
-      ("send b get 2\nthen a get 27", "then fly mars"),
-      ("done\nsend a{" get 2".repeat(7)}", "{"get 2 ".repeat(7)}fly mars"),
-    )
-    _ = send("cat", earlier)
-    expect send("cat", "then a fly mars").lines()[0] == "Order for a: {whole}"
-  })
-}
-
-test "an order's reply also has the forecasts that it changes" with scenarios {
-  played = play_race([
-    (1, "cat", "send b get 2 give 2"),
-    (1, "cat", "send c get 14"),
-    (1, "cat", "send a get 2 give 2"),
-    (1, "cat", "then a fly mars"),
-    (1, "cat", "send a get 14"),
-  ])
-  expect played.replies[2] == """
-    Order for a: get 2 give 2
-    Courier a, if nobody beats it to a card
-    turn 1 hears your order, collects card 2
-    turn 4 lands on Neptune
-    turn 7 delivers card 2 (on the day)
-    Courier b, if nobody beats it to a card
-    turn 1 hears your order, can't get 2 (the card has gone), can't give 2 (the card isn't aboard)
-    """
-  expect played.replies.map(couriers_shown) == ["b", "c", "ab", "a", "abc"]
-}
-
-test "the changed forecasts come after the ordered courier's" with scenarios {
-  played = play_race([
-    (1, "cat", "send a fly neptune get 2"),
-    (1, "cat", "send c get 14"),
-    (1, "cat", "then b get 14 get 2"),
-  ])
-  expect couriers_shown(played.replies[2]) == "bac"
-}
-
-fn couriers_shown(reply: Text) -> Text {
-  reply.lines().filter_map(line => line.strip_prefix("Courier ")?.first_bytes(1)).join("")
-}
-
-test "a then is refused as a send is, and so is a list of errands" with scenarios {
-  with_server(() => {
-    line = each("then a get 2", "errands a")
-    expect send("ann", line).ends_with("First take a seat: join ROOM NAME\n")
-    _ = send("dan", "join attic dan")
-    expect send("dan", line) == "The race hasn't started yet.\n"
-    start_race()
-    expect send("ann", "then a get 27") == "There's no card with that number.\n"
-    expect send("ann", line.replace(" a", " d")) == "Your couriers are a, b and c.\n"
-    _ = send("ann", "send a{" get 2".repeat(8)}")
-    expect send("ann", line) == "An order has at most 8 steps.\n"
-    expect send("ann", "then a get 27") == "An order has at most 8 steps.\n"
-    _ = end_turns(24)
-    expect send("ann", line) == "The race is over.\n"
-  })
 }
 
 test "errands are listed best first, with what each adds to the score" with scenarios {
