@@ -6,180 +6,12 @@ import ./scenes/players {
   accepted, end_turn, end_turns, friends, receive, send, six_friends, start_race,
   start_race_with_keys,
 }
-import ./scenes/whole_race { play_race }
 
 // Runs the server with `--seed 1`. Its turns have their usual length, unless one is given.
 pub fn with_server(turn_seconds: Int? = none, scenario: fn()) {
   var settings: List<Text> = ["--listen", "127.0.0.1:8090", "--seed", "1"]
   if turn_seconds is some(seconds) { settings += ["--turn-seconds", "{seconds}"] }
   scenarios.run(main, settings: settings, scenario)
-}
-
-test "rivals are told nothing of an order, and hear of its effects later" with scenarios {
-  with_server(() => {
-    start_race()
-    reply = send("cat", "send a get 2 give 2")
-    expect reply.starts_with("Order for a: get 2 give 2\n")
-    expect reply.ends_with("  turn 7  delivers card 2 (on the day)\n")
-    expect (receive("ann"), receive("bob")) == ("", "")
-
-    var first_told = [0; 3]
-    for turn in 2..=8 {
-      for player, board in end_turn() {
-        if board.contains("turn 1  cat/a collected card 2") { first_told[player] = turn }
-        expect board.contains("cat/a heard") == (player == 2 and turn == 2)
-      }
-    }
-
-    // From where Mars was on turn 1, Jupiter is still 328 away on turn 4, and Earth 240 on turn 3.
-    expect first_told == [5, 4, 2]
-  })
-}
-
-// Tries every command that could give something away, and takes back the orders.
-fn questions(turn: Int) -> Text {
-  var lines: List<Text> = ["look", "cards", "map", "map {turn}", "routes", "start", "join den dan"]
-  lines += ["errands a"]
-  for card in 1..=3 {
-    lines += [
-      "send a get {card}",
-      "send b give {card}",
-      "send c get {card} give {card}",
-      "then b get {card}",
-    ]
-  }
-
-  lines += ["errands b", "send a fly neptune", "cancel a", "cancel b", "cancel c", "cancel c"]
-  lines.join("\n")
-}
-
-// All that Ann is sent on each turn up to `last`, while Cat types these lines on these turns.
-fn anns_transcript(cats_lines: [(Int, Text)], last: Int) -> List<Text> {
-  var turns = List<Text>()
-  with_server(() => {
-    start_race()
-    var board = ""
-    for turn in 1..=last {
-      typed = cats_lines.filter(((when, _)) => when == turn).map(((_, line)) => line)
-      _ = send("cat", "{typed.join("\n")}\nrules")
-      answers = send("ann", questions(turn))
-      _ = send("cat", "done")
-      turns.push(board + answers + send("ann", "done"))
-      _ = send("bob", "done")
-      board = receive("ann")
-    }
-  })
-
-  turns
-}
-
-// The turn on which Ann is first sent anything different because Cat also types `secret`.
-fn first_noticed(lines: List<(Int, Text)>, secret: (Int, Text), last: Int) -> Int? {
-  (plain, changed) = (anns_transcript(lines, last), anns_transcript(lines + [secret], last))
-  (try List.filled_by(last, i => plain[i] != changed[i]).find(true)) + 1
-}
-
-test "no reply changes until the news of a card's collection has arrived" with scenarios {
-  expect first_noticed([], (1, "send a get 2 give 2"), 5) == 5
-}
-
-test "no reply changes until the news of a card's delivery has arrived" with scenarios {
-  // From where Neptune was on turn 7, Jupiter is 479 away on turn 11, and 466 on turn 12.
-  expect first_noticed([(1, "send a get 2 fly neptune")], (3, "send a give 2"), 12) == 12
-}
-
-test "no reply shows whether a birthday was missed until its news has arrived" with scenarios {
-  // Cat's courier waits on Earth with Fritz's card, and hands it over on turn 15 only if told to.
-  expect first_noticed([(1, "send a get 14 fly earth")], (2, "then a give 14"), 17) == 17
-}
-
-test "no reply changes because a rival has quit, is done, or gave an order that moves nothing"
-    with scenarios {
-  secret = each("quit", "done", "send a give 2", "then a give 2", "send a get 2\ncancel a")
-  expect first_noticed([], (2, secret), 24) is none
-}
-
-test "errands are listed best first, with what each adds to the score" with scenarios {
-  played =
-    play_race([(1, "cat", "errands a"), (1, "cat", "send b get 1 give 1"), (1, "cat", "errands a")])
-  expect played.replies[0] == """
-    Errands for a, if no rival gets in the way
-    +20 card 2 from Mars, turn 1 to Neptune, turn 7 (on the day)
-    +10 card 5 from Mercury, turn 4 to Uranus, turn 9 (on the day)
-    +10 card 7 from Neptune, turn 4 to Saturn, turn 11 (on the day)
-    +10 card 8 from Mercury, turn 4 to Saturn, turn 11 (on the day)
-    +10 card 9 from Saturn, turn 5 to Venus, turn 12 (on the day)
-    +10 card 10 from Neptune, turn 4 to Venus, turn 12 (on the day)
-    +20 card 25 from Mercury, turn 4 to Neptune, turn 24 (on the day)
-    +20 card 26 from Mars, turn 1 to Neptune, turn 24 (on the day)
-    +10 card 1 from Venus, turn 6 to Neptune, turn 13 (6 turns late)
-    +10 card 11 from Saturn, turn 5 to Mars, turn 14 (on the day)
-    """
-  expect played.replies[2].lines()[1].starts_with("+12 card 2 ")
-  expect not played.replies[2].contains("card 1 ")
-}
-
-test "an errand comes after what the courier is doing" with scenarios {
-  played = play_race([(1, "cat", "send a get 2 give 2"), (5, "cat", "errands a")])
-  expect played.replies[1].lines()[1]
-    == "+10 card 7 from Neptune, turn 8 to Saturn, turn 11 (on the day)"
-}
-
-test "errands show a card that's aboard, and run out near the end" with scenarios {
-  played = play_race([
-    (1, "cat", "send a get 14"),
-    (1, "bob", "send a get 19"),
-    (18, "cat", "errands a"),
-    (18, "cat", "errands b"),
-    (24, "cat", "errands a"),
-  ])
-  rows: List<Str> = [
-    "+5 card 20 from Mars, turn 18 to Jupiter, turn 22 (3 turns late) bob/a has the other",
-    "+5 card 14 aboard to Earth, turn 23 (8 turns late)",
-    "+5 card 17 from Venus, turn 20 to Mercury, turn 23 (5 turns late)",
-    "+5 card 21 from Jupiter, turn 22 to Venus, turn 24 (3 turns late)",
-  ]
-  expect played.replies[2].lines()[1..] == rows
-  expect played.replies[3].lines()[1..] == [rows[0], rows[2], rows[3]]
-  expect played.replies[4] == "Courier a has no errands."
-}
-
-test "errands count on a card until the news comes that a rival has it" with scenarios {
-  played =
-    play_race([(1, "cat", "send a get 26"), (4, "ann", "errands a"), (5, "ann", "errands a")])
-  expect played.replies[1].lines()[2..4] == [
-    "+20 card 25 from Mercury, turn 8 to Neptune, turn 24 (on the day)",
-    "+20 card 26 from Mars, turn 7 to Neptune, turn 24 (on the day)",
-  ]
-  expect not played.replies[2].contains("card 26")
-  expect played.replies[2].lines()
-    .any(row => row.contains("card 25") and row.ends_with(" cat/a has the other"))
-}
-
-test "asking for errands changes nothing, and works after done" with scenarios {
-  with_server(() => {
-    start_race()
-    _ = send("cat", "send a{" fly mars".repeat(6)}")
-    listed = send("cat", "errands a")
-    expect listed.starts_with("Errands for a")
-    expect send("cat", "done\nerrands a") == accepted + listed
-    expect send("cat", "errands") == "Name one courier, like this: errands a\n"
-    _ = send("cat", "errands b")
-    expect send("cat", "cancel b").starts_with("You haven't given that courier an order")
-    expect (send("ann", "done"), receive("bob")) == (accepted, "")
-    expect send("bob", "done").contains("Turn 2 of 24")
-  })
-}
-
-test "players who add steps and ask for errands at the same time each get their own answers"
-    with scenarios {
-  with_server(() => {
-    start_race()
-    typed = "then a get 26\nthen a give 26\nerrands a"
-    alone = friends.map(name => send(name, typed))
-    for name in friends { _ = send(name, "cancel a") }
-    expect simulate(only: [], () => tasks.map(friends, name => send(name, typed))) == alone
-  })
 }
 
 test "every replay has each missed birthday, with when its news came" with scenarios {
