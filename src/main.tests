@@ -1,7 +1,7 @@
 // A scene runs the real main on a simulated network and clock. These are about the connection
 // itself, and scenes/ has a file for each subject of the game.
-import server/scenarios { checkpoint, send_sigterm }
-import ./scenes/players { receive, send, start_race, start_race_with_keys }
+import server/scenarios { checkpoint, send_sigterm, wait, write_bytes }
+import ./scenes/players { receive, send, start_race, start_race_with_keys, take_seat }
 
 // Runs the server with `--seed 1`. Its turns have their usual length, unless one is given.
 pub fn with_server(turn_seconds: Int? = none, scenario: fn()) {
@@ -27,6 +27,28 @@ test "a line that's too long ends the connection, but not the player's race" wit
     rejoins = start_race_with_keys()
     expect send("ann", "x".repeat(300)) == "That line is too long. Goodbye.\n"
     expect send("ann-again", rejoins[0]).contains("ann's post office")
+  })
+}
+
+test "a line may have 256 bytes before its ending" with scenarios {
+  with_server(() => {
+    if each(false, true) { start_race() } else { _ = receive("ann") }
+    carriage_return = each("", "\r")
+    expect send("ann", "help".pad_end(256) + carriage_return).starts_with("Commands\n")
+    expect send("ann", "help".pad_end(257) + carriage_return) == "That line is too long. Goodbye.\n"
+  })
+}
+
+test "ten minutes of silence end a connection only if it has no seat" with scenarios {
+  with_server(() => {
+    _ = (take_seat("ann"), receive("stranger"))
+    wait(9m)
+    expect (receive("ann"), receive("stranger")) == ("", "")
+
+    wait(2m)
+    last = write_bytes("stranger", "", 1s)
+    expect last.bytes() == "You've been quiet for too long. Goodbye.\n" and last.is_closed()
+    expect send("ann", "look") == "In room den: ann. When everyone is here, type: start\n"
   })
 }
 

@@ -1,8 +1,8 @@
 // Gathering in a room, and starting its race.
 import tasks
-import server/scenarios { close }
+import server/scenarios { close, write_bytes }
 import ../main { with_server }
-import ./players { receive, send }
+import ./players { no_seat, receive, send, take_seat }
 
 test "a player who joins is welcomed, given a key, and told who is there" with scenarios {
   with_server(() => {
@@ -54,5 +54,26 @@ test "a race needs three players, and takes nobody once it has started" with sce
     expect receive("ann").contains("Turn 1 of 24: ann's post office")
     expect send("dan", "join den dan").ends_with("has already started.\n")
     expect send("ann", "start").ends_with("has already started.\n")
+  })
+}
+
+test "before the race, a key takes over its seat until the player hangs up" with scenarios {
+  with_server(() => {
+    _ = take_seat("ann")
+    rejoin = take_seat("bob")
+    _ = (receive("ann"), receive("laptop"))
+    expect send("laptop", rejoin) == "In room den: ann, bob. When everyone is here, type: start\n"
+    old_connection = write_bytes("bob", "", 1s)
+    expect old_connection.bytes() == "Your seat has been taken over by another connection.\n"
+    expect old_connection.is_closed()
+    expect receive("ann") == ""
+
+    for line in ["cards", "map", "routes", "cancel a"] {
+      expect send("laptop", line) == "The race hasn't started yet.\n"
+    }
+
+    close("laptop")
+    expect receive("ann") == "In room den: ann. When everyone is here, type: start\n"
+    expect send("laptop", rejoin).ends_with(no_seat)
   })
 }

@@ -23,6 +23,18 @@ test "the true map of a turn is held back until the race is over" with scenarios
   })
 }
 
+test "after the race, the map and the routes are those of the last turn" with scenarios {
+  with_server(() => {
+    start_race()
+    _ = end_turns(24)
+    expect send("ann", "map") == send("ann", "map 24")
+    routes = without_columns(send("ann", "routes"))
+    expect routes.starts_with("Turns that it takes, setting off on turn 24\n")
+    expect routes.ends_with("\nyour orders 3 1 3 1 0 4 1 4")
+    expect without_columns(send("cat", "routes")).ends_with("\nyour orders 3 1 3 0 1 4 2 4")
+  })
+}
+
 test "a crowded map says what it has moved, during the race and afterwards" with scenarios {
   with_server(() => {
     start_race(six_friends)

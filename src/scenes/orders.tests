@@ -1,7 +1,7 @@
 // Giving, lengthening and canceling orders, and the replies to them.
 import server/scenarios
 import ../main { with_server }
-import ./players { end_turn, end_turns, send, start_race }
+import ./players { end_turn, end_turns, receive, send, start_race }
 import ./whole_race { play_race }
 
 test "an order names a real card, and can be canceled until the turn ends" with scenarios {
@@ -15,6 +15,17 @@ test "an order names a real card, and can be canceled until the turn ends" with 
     board = end_turn()[2]
     expect board.contains("card 2 on Mars") and board.contains("card 26 with cat/b")
     expect send("cat", "cancel b").starts_with("You haven't given that courier an order")
+  })
+}
+
+test "orders can still be given and canceled after done" with scenarios {
+  with_server(() => {
+    start_race()
+    _ = send("cat", "send a get 2\ndone\ncancel a\nsend b get 14")
+    for name in ["ann", "bob"] { _ = send(name, "done") }
+    board = receive("cat")
+    expect board.contains("Turn 2 of 24")
+    expect board.contains("card 2 on Mars") and board.contains("card 14 with cat/b")
   })
 }
 
@@ -41,6 +52,22 @@ test "a then adds an errand, and is secret until the replay" with scenarios {
     """
   expect played.replay.contains("\nTurn 5\nsecret order for cat/a: then get 7 give 7\n")
   expect played.replay.contains("\ncat of Mars 30\n")
+}
+
+test "a then may have all 8 steps, whatever the courier has left" with scenarios {
+  steps = "get 7 give 7 get 11 give 11 get 20 give 20 get 21 fly jupiter"
+  played = play_race([(1, "cat", "send a get 2 give 2"), (5, "cat", "then a {steps}")])
+  expect played.replies[1] == """
+    Order for a: then {steps}
+    Courier a, if nobody beats it to a card
+    turn 4 lands on Neptune
+    turn 7 delivers card 2 (on the day)
+    turn 8 hears your order, collects card 7
+    turn 11 lands on Saturn, delivers card 7 (on the day), collects card 11
+    turn 17 lands on Mars, delivers card 11 (3 turns late), collects card 20
+    turn 21 lands on Jupiter, delivers card 20 (2 turns late), collects card 21
+    """
+  expect played.replay.contains("\ncat of Mars 40\n")
 }
 
 test "a then lengthens this turn's order up to 8 steps, and cancel takes it back" with scenarios {

@@ -9,6 +9,9 @@ pub const six_friends: List<Text> = friends + ["dan", "eve", "fay"]
 // The reply to a `done` that counts.
 pub const accepted = "You're done with this turn.\n"
 
+// The reply to a `rejoin` with a key that opens nothing.
+pub const no_seat = "That room has no seat with that key.\nGoodbye.\n"
+
 // Sends a line on the named connection, and returns what arrives within a second.
 pub fn send(player: Str, line: Str) -> Text {
   write_bytes(player, "{line}\n", 1s).bytes().utf8_lossy()

@@ -2,7 +2,7 @@
 import tasks
 import server/scenarios { close, wait, write_bytes }
 import ../main { with_server }
-import ./players { accepted, friends, receive, send, start_race, start_race_with_keys }
+import ./players { accepted, end_turn, friends, receive, send, start_race, start_race_with_keys }
 
 test "a player who's cut off is waited for once, and can come back" with scenarios {
   with_server(() => {
@@ -21,6 +21,17 @@ test "a player who's cut off is waited for once, and can come back" with scenari
     expect board.contains("turn 1  cat/a collected card 2")
     _ = send("ann", "done")
     expect send("bob", "done") == accepted
+  })
+}
+
+test "a player who has quit can rejoin, and is then waited for again" with scenarios {
+  with_server(() => {
+    rejoins = start_race_with_keys()
+    _ = send("cat", "quit")
+    _ = end_turn(["ann", "bob"])
+    expect send("laptop", rejoins[2]).contains("Turn 2 of 24: cat's post office")
+    expect end_turn(["ann", "bob"]) == [accepted, accepted]
+    expect send("laptop", "done").contains("Turn 3 of 24")
   })
 }
 

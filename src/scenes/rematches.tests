@@ -3,9 +3,7 @@ import tasks
 import server/scenarios { close, wait }
 import ../main { with_server }
 import ../samples { rows_under }
-import ./players { end_turns, friends, receive, send, start_race_with_keys }
-
-const no_seat = "That room has no seat with that key.\nGoodbye.\n"
+import ./players { end_turns, friends, no_seat, receive, send, start_race_with_keys }
 
 test "a replay is kept for a player who hangs up after the race, until they quit" with scenarios {
   with_server(() => {
@@ -35,6 +33,16 @@ test "a replay is forgotten once nobody has been connected to it for an hour" wi
 
     wait(61m)
     expect send("cat", rejoins[2]).ends_with(no_seat)
+  })
+}
+
+test "a player at a finished race can give no orders, and take no other seat" with scenarios {
+  with_server(() => {
+    rejoins = start_race_with_keys()
+    _ = end_turns(24)
+    for line in ["send a stop", "cancel a"] { expect send("ann", line) == "The race is over.\n" }
+    expect send("ann", "join den ann") == "You already have a seat.\n"
+    expect send("ann", rejoins[0]) == "You already have a seat.\n"
   })
 }
 
