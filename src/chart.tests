@@ -1,7 +1,8 @@
 import random
-import ./samples {
-  Move, PlayerCount, ann_a, full_setup, play_until, rows_under, send_moves, small_race, small_setup,
-}
+import ./helpers/full_races { PlayerCount, full_setup }
+import ./helpers/moves { Move, send_moves }
+import ./helpers/samples { ann_a, play_until, small_race, small_setup }
+import ./helpers/screens { rows_under }
 
 test "the map shows a courier where it was last seen, and the replay where it was" {
   var race = World(small_setup())

@@ -1,4 +1,4 @@
-import ./samples { ann_a, bob_a, small_setup }
+import ./helpers/samples { ann_a, bob_a, small_setup }
 
 fn order_on(turn: Int, steps: List<Step>) -> Order {
   Order { courier: ann_a, kind: :send, steps, sent: small_setup().home_spot(0, turn) }

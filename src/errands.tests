@@ -1,7 +1,6 @@
 import ./courier { Act }
-import ./samples {
-  PlayedTurn, PlayerCount, ann_a, bob_a, full_setup, play_until, random_race, small_setup,
-}
+import ./helpers/full_races { PlayerCount, full_setup, random_race }
+import ./helpers/samples { PlayedTurn, ann_a, bob_a, play_until, small_setup }
 import ./setup { last_turn }
 import ./world { World }
 

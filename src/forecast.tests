@@ -1,7 +1,6 @@
-import ./samples {
-  Move, PlayedTurn, PlayerCount, ann_a, bob_a, full_setup, play_until, random_race, send_moves,
-  small_race, small_setup,
-}
+import ./helpers/full_races { PlayerCount, full_setup, random_race }
+import ./helpers/moves { Move, send_moves }
+import ./helpers/samples { PlayedTurn, ann_a, bob_a, play_until, small_race, small_setup }
 import ./sky { Sky }
 import ./world { World }
 

@@ -1,4 +1,5 @@
-import ./samples { Move, ann_a, bob_a, play_until, send_moves, small_race, small_setup }
+import ./helpers/moves { Move, send_moves }
+import ./helpers/samples { ann_a, bob_a, play_until, small_race, small_setup }
 import ./sky { Sky }
 
 test "a distant rival is seen as they were several turns ago" {

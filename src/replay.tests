@@ -1,5 +1,6 @@
+import ./helpers/moves { Move, send_moves }
+import ./helpers/samples { ann_a, bob_a, play_until, small_race, small_setup }
 import ./picture { Picture }
-import ./samples { Move, ann_a, bob_a, play_until, send_moves, small_race, small_setup }
 import ./sky { Sky }
 
 test "the replay has the secret orders, and scores what nobody has heard of yet" {

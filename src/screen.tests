@@ -1,10 +1,9 @@
 import random
 import ./chart
+import ./helpers/full_races { PlayerCount, full_setup, random_kind, random_steps }
+import ./helpers/samples { PlayedTurn, ann_a, bob_a, give_order, play_until, small_setup }
+import ./helpers/screens { rows_under }
 import ./replay
-import ./samples {
-  PlayedTurn, PlayerCount, ann_a, bob_a, full_setup, give_order, play_until, random_kind,
-  random_steps, rows_under, small_setup,
-}
 import ./world { World }
 
 // Ann delivers to Ada on the day. Bob collects Ada's other card on turn 10.

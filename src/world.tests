@@ -1,8 +1,7 @@
 import random { Rng }
-import ./samples {
-  Move, ann_a, bob_a, cat_a, full_setup, play_until, random_steps, send_moves, small_race,
-  small_setup,
-}
+import ./helpers/full_races { full_setup, random_steps }
+import ./helpers/moves { Move, send_moves }
+import ./helpers/samples { ann_a, bob_a, cat_a, play_until, small_race, small_setup }
 import ./setup { CardId }
 import ./sky { Sky, reaches }
 

@@ -1,7 +1,7 @@
 // How players are told of missed birthdays.
 import server/scenarios
+import ../helpers/screens { rows_under }
 import ../main { with_server }
-import ../samples { rows_under }
 import ./players {
   end_turn, end_turns, friends, send, six_friends, start_race, start_race_with_keys,
 }

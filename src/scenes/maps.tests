@@ -1,7 +1,7 @@
 // The maps and the tables of routes.
 import server/scenarios
+import ../helpers/screens { without_columns }
 import ../main { with_server }
-import ../samples { without_columns }
 import ./players { end_turn, end_turns, send, six_friends, start_race }
 
 fn from_caption_on(map: Str) -> Text {

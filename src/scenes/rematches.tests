@@ -1,8 +1,8 @@
 // How long a finished race is kept, and a rematch in a room of the same name.
 import tasks
 import server/scenarios { close, wait }
+import ../helpers/screens { rows_under }
 import ../main { with_server }
-import ../samples { rows_under }
 import ./players { end_turns, friends, no_seat, receive, send, start_race_with_keys }
 
 test "a replay is kept for a player who hangs up after the race, until they quit" with scenarios {

@@ -1,7 +1,7 @@
 // Plays a whole race from a list of orders, for scenes that read its replies and its replay.
 import server/scenarios
+import ../helpers/screens { without_columns }
 import ../main { with_server }
-import ../samples { without_columns }
 import ./players { end_turn, send, start_race }
 
 // `replies` has one for each line that was typed, and `replay` is Ann's.
