@@ -1,5 +1,6 @@
 import ./helpers/moves { Move, send_moves }
 import ./helpers/samples { ann_a, bob_a, play_until, small_race, small_setup }
+import ./helpers/signal_model { signal_covers }
 import ./sky { Sky }
 
 test "a distant rival is seen as they were several turns ago" {
@@ -36,8 +37,7 @@ test "nothing that a rival orders can show before its signal could arrive" (
     send_moves(edit changed, moves + [secret])
     for player in 0..3 {
       here = plain.setup.home_spot(player, plain.turn)
-      distance = F64(here.point.x - sent.point.x).hypot(F64(here.point.y - sent.point.y))
-      if player != secret.player and distance > F64(100 * (plain.turn - secret.turn)) {
+      if player != secret.player and not signal_covers(sent, here) {
         expect Picture.of(plain, player) == Picture.of(changed, player)
       }
     }

@@ -3,6 +3,7 @@ import ./chart
 import ./helpers/full_races { PlayerCount, full_setup, random_kind, random_steps }
 import ./helpers/samples { PlayedTurn, ann_a, bob_a, give_order, play_until, small_setup }
 import ./helpers/screens { rows_under }
+import ./helpers/signal_model { signal_covers }
 import ./replay
 import ./world { World }
 
@@ -102,7 +103,7 @@ test "in a full race, no screen panics or shows an order's effects before its si
   secret_turn: PlayedTurn,
 ) {
   setup = full_setup(players, seed)
-  sent = setup.home_spot(0, secret_turn).point
+  sent = setup.home_spot(0, secret_turn)
   var rng = random.new(seed), plain = World(setup), changed = World(setup)
   while not plain.is_over() {
     for id in plain.couriers.map(courier => courier.id) {
@@ -117,9 +118,7 @@ test "in a full race, no screen panics or shows an order's effects before its si
     }
 
     for rival in 1..players {
-      here = setup.home_spot(rival, plain.turn).point
-      distance = F64(here.x - sent.x).hypot(F64(here.y - sent.y))
-      if plain.turn >= secret_turn and distance > F64(100 * (plain.turn - secret_turn)) {
+      if plain.turn >= secret_turn and not signal_covers(sent, setup.home_spot(rival, plain.turn)) {
         expect all_screens(Picture.of(plain, rival)) == all_screens(Picture.of(changed, rival))
       }
     }
@@ -142,14 +141,10 @@ fn got_no_card(race: World, birthday: Birthday) -> Bool {
 }
 
 fn first_board_to_know(setup: Setup, player: PlayerId, birthday: Birthday) -> Int {
-  there = setup.sky.spot(birthday.planet, birthday.turn).point
+  there = setup.sky.spot(birthday.planet, birthday.turn)
   var turn = birthday.turn + 1
-  loop {
-    here = setup.home_spot(player, turn).point
-    distance = F64(here.x - there.x).hypot(F64(here.y - there.y))
-    if distance <= F64(100 * (turn - birthday.turn)) { return turn }
-    turn += 1
-  }
+  while not signal_covers(there, setup.home_spot(player, turn)) { turn += 1 }
+  turn
 }
 
 test "in a full race, just the missed birthdays are told, once each, when their news arrives" (
