@@ -1,7 +1,7 @@
 import random
 import ./helpers/full_races { PlayerCount, full_setup }
-import ./helpers/moves { Move, send_moves }
-import ./helpers/samples { ann_a, play_until, small_race, small_setup }
+import ./helpers/moves { Move, race_by_turn }
+import ./helpers/samples { ann_a, play_until, small_setup }
 import ./helpers/screens { rows_under }
 
 test "the map shows a courier where it was last seen, and the replay where it was" {
@@ -30,14 +30,12 @@ test "the replay's map has every courier that was between planets, and no other"
   sky: Sky,
   moves: List<Move>,
 ) {
-  var race = small_race(sky), maps = List<Text>()
-  while not race.is_over() {
-    send_moves(edit race, moves)
-    (turn, couriers) = (race.turn, race.couriers)
-    race.play_turn()
-    drawn = as_it_was(race, turn)
-    for courier in couriers {
-      name = courier_name(race.setup, courier.id)
+  turns = race_by_turn(sky, moves)
+  for turn in 1..=24 {
+    (before, after) = (turns[turn - 1], turns[turn])
+    drawn = as_it_was(after, turn)
+    for courier in before.couriers {
+      name = courier_name(before.setup, courier.id)
       column = drawn.lines().filter_map(line => line.find_bytes(name)).first()
       if courier.whereabouts.arrival() > turn {
         expect column == (courier.whereabouts.spot(sky, turn).point.x + 305) / 10
@@ -46,11 +44,9 @@ test "the replay's map has every courier that was between planets, and no other"
       }
     }
 
-    maps.push(drawn)
+    // What happened later makes no difference.
+    expect as_it_was(turns[24], turn) == drawn
   }
-
-  // What happened later makes no difference.
-  for i, drawn in maps { expect as_it_was(race, i + 1) == drawn }
 }
 
 test "no label hides another, even with every courier in one place" (sky: Sky, point: Point) {

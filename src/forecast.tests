@@ -1,6 +1,6 @@
 import ./helpers/full_races { PlayerCount, full_setup, random_race }
-import ./helpers/moves { Move, send_moves }
-import ./helpers/samples { PlayedTurn, ann_a, bob_a, play_until, small_race, small_setup }
+import ./helpers/moves { Move, race_by_turn }
+import ./helpers/samples { PlayedTurn, ann_a, bob_a, play_until, small_setup }
 import ./sky { Sky }
 import ./world { World }
 
@@ -61,14 +61,7 @@ test "couriers with no rivals do just what was forecast" (
   asked: PlayedTurn,
 ) {
   own = moves.map(move => Move { ..move, player: 0 })
-  var race = small_race(sky)
-  loop {
-    send_moves(edit race, own)
-    if race.turn == asked { break }
-    race.play_turn()
-  }
-
-  expect_forecast_to_come_true(race)
+  expect_forecast_to_come_true(race_by_turn(sky, own)[asked - 1])
 }
 
 test "a forecast comes true in a full race, if the rivals keep out of the way" (

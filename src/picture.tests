@@ -1,5 +1,5 @@
-import ./helpers/moves { Move, send_moves }
-import ./helpers/samples { ann_a, bob_a, play_until, small_race, small_setup }
+import ./helpers/moves { Move, race_by_turn }
+import ./helpers/samples { ann_a, bob_a, play_until, small_setup }
 import ./helpers/signal_model { signal_covers }
 import ./sky { Sky }
 
@@ -30,20 +30,16 @@ test "nothing that a rival orders can show before its signal could arrive" (
   moves: List<Move>,
   secret: Move,
 ) {
-  var plain = small_race(sky), changed = small_race(sky)
-  sent = plain.setup.home_spot(secret.player, secret.turn)
-  while not plain.is_over() {
-    send_moves(edit plain, moves)
-    send_moves(edit changed, moves + [secret])
+  (plain_turns, changed_turns) = (race_by_turn(sky, moves), race_by_turn(sky, moves + [secret]))
+  sent = plain_turns[0].setup.home_spot(secret.player, secret.turn)
+  for turn in 1..=24 {
+    (plain, changed) = (plain_turns[turn - 1], changed_turns[turn - 1])
     for player in 0..3 {
       here = plain.setup.home_spot(player, plain.turn)
       if player != secret.player and not signal_covers(sent, here) {
         expect Picture.of(plain, player) == Picture.of(changed, player)
       }
     }
-
-    plain.play_turn()
-    changed.play_turn()
   }
 }
 
@@ -51,10 +47,9 @@ test "news is never taken back, and in the end everyone knows the truth" (
   sky: Sky,
   moves: List<Move>,
 ) {
-  var race = small_race(sky), heard = [0; 3]
-  while not race.is_over() {
-    send_moves(edit race, moves)
-    race.play_turn()
+  turns = race_by_turn(sky, moves)
+  var heard = [0; 3]
+  for race in turns[1..] {
     for player in 0..3 {
       seen = Picture.of(race, player)
       heard[player] += seen.news_since(race.turn - 1).size
@@ -64,6 +59,7 @@ test "news is never taken back, and in the end everyone knows the truth" (
   }
 
   // With no more orders, the couriers finish their errands, and the news crosses the sky.
+  var race = copy turns[24]
   play_until(edit race, 75)
   while race.couriers.any(courier => not courier.steps_left.is_empty()) { race.play_turn() }
   play_until(edit race, race.turn + 7)

@@ -1,5 +1,5 @@
-import ./helpers/moves { Move, send_moves }
-import ./helpers/samples { ann_a, bob_a, play_until, small_race, small_setup }
+import ./helpers/moves { Move, race_by_turn }
+import ./helpers/samples { ann_a, bob_a, play_until, small_setup }
 import ./picture { Picture }
 import ./sky { Sky }
 
@@ -47,10 +47,7 @@ test "the replay dates each piece of news by the board that brought it" (
   sky: Sky,
   moves: List<Move>,
 ) {
-  var race = small_race(sky)
-  while race.turn < last_turn {
-    send_moves(edit race, moves)
-    race.play_turn()
+  for race in race_by_turn(sky, moves).filter(race => 2 <= race.turn <= last_turn) {
     for event in Picture.of(race, 1).news_since(race.turn - 1) {
       expect when_learned(race, 1, event) == "turn {race.turn}"
     }

@@ -1,6 +1,6 @@
 import random { Rng }
 import ./helpers/full_races { full_setup, random_steps }
-import ./helpers/moves { Move, send_moves }
+import ./helpers/moves { Move, finished_race, race_by_turn }
 import ./helpers/samples { ann_a, bob_a, cat_a, play_until, small_race, small_setup }
 import ./setup { CardId }
 import ./sky { Sky, reaches }
@@ -109,26 +109,14 @@ test "an order changes nothing in the world outside its signal's reach" (
   moves: List<Move>,
   extra: Move,
 ) {
-  var plain = small_race(sky), changed = small_race(sky)
-  while not plain.is_over() {
-    send_moves(edit plain, moves)
-    send_moves(edit changed, moves + [extra])
-    plain.play_turn()
-    changed.play_turn()
-  }
-
+  (plain, changed) = (finished_race(sky, moves), finished_race(sky, moves + [extra]))
   sent = plain.setup.home_spot(extra.player, extra.turn)
   expect plain.events.filter(event => not reaches(sent, event.spot))
     == changed.events.filter(event => not reaches(sent, event.spot))
 }
 
 test "a card changes hands only where it and its courier both are" (sky: Sky, moves: List<Move>) {
-  var race = small_race(sky)
-  while not race.is_over() {
-    send_moves(edit race, moves)
-    race.play_turn()
-  }
-
+  race = finished_race(sky, moves)
   for id, item in race.mail.items {
     pickups = race.events.filter(event => event.fact == :did(:collected(id)))
     dropoffs = race.events.filter(event => event.fact == :did(:delivered(id)))
@@ -143,13 +131,11 @@ test "a card changes hands only where it and its courier both are" (sky: Sky, mo
 }
 
 test "every courier is sighted once on every turn" (sky: Sky, moves: List<Move>) {
-  var race = small_race(sky)
-  while not race.is_over() {
-    send_moves(edit race, moves)
-    earlier = race.events.size
-    race.play_turn()
-    sighted = race.events[earlier..].filter(event => event.fact is :sighted(_))
-    for courier in race.couriers {
+  turns = race_by_turn(sky, moves)
+  for turn in 1..=24 {
+    (before, after) = (turns[turn - 1], turns[turn])
+    sighted = after.events[before.events.size..].filter(event => event.fact is :sighted(_))
+    for courier in after.couriers {
       expect sighted.count(event => event.courier == courier.id) == 1
     }
   }

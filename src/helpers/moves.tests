@@ -1,9 +1,9 @@
 // Orders for a test to generate, and the small race that they make.
 import ../courier { OrderKind, Step }
 import ../setup { CourierId, Letter }
-import ../sky { Planet }
+import ../sky { Planet, Sky }
 import ../world { World }
-import ./samples { PlayedTurn, give_order }
+import ./samples { PlayedTurn, give_order, small_race }
 
 // Few cards and planets are named, so that couriers often meet.
 type SmallCard = Int where 0 <= it < 4
@@ -29,8 +29,25 @@ pub data Move {
   chores: [Chore; 2],
 }
 
-// Sends the moves that are for this turn.
-pub fn send_moves(edit race: World, moves: [Move]) {
+// Plays a small race with these moves. The result has it as it stands on each turn from 1, once
+// that turn's moves have been sent, and last as it ends.
+pub fn race_by_turn(sky: Sky, moves: [Move]) -> List<World> {
+  var race = small_race(sky), turns = List<World>()
+  while not race.is_over() {
+    send_moves(edit race, moves)
+    turns.push(race)
+    race.play_turn()
+  }
+
+  turns.push(race)
+  turns
+}
+
+pub fn finished_race(sky: Sky, moves: [Move]) -> World {
+  race_by_turn(sky, moves).last() else panic("a race has an end")
+}
+
+fn send_moves(edit race: World, moves: [Move]) {
   for move in moves.filter(move => move.turn == race.turn) {
     steps = move.chores.flat_map(chore => chore.steps())
     give_order(edit race, CourierId { player: move.player, letter: move.letter }, move.kind, steps)
