@@ -1,5 +1,5 @@
 // What a player can type.
-import ./courier { Step, max_steps }
+import ./orders { Step, max_steps }
 import ./room { Name, Refusal }
 import ./setup { CardId, Letter, last_turn }
 import ./sky { Planet }

@@ -1,8 +1,8 @@
 // The cards that a courier could deliver next. They come from forecasts, and so from the player's
 // Picture alone.
-import ./courier { Step }
 import ./forecast { Forecast }
 import ./mail { Mail }
+import ./orders { Step }
 import ./picture { Picture }
 import ./setup { CardId, CourierId, Letter }
 

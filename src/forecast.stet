@@ -1,7 +1,8 @@
 // What a player's couriers will do, if no rival has got in their way. It runs the real couriers'
 // rules on the player's Picture, so it can't give away anything that they haven't heard.
-import ./courier { Act, Order, Step, add_steps, serving_order }
+import ./courier { Act, serving_order }
 import ./mail { Mail }
+import ./orders { Order, Step, add_steps }
 import ./picture { Picture }
 import ./setup { CardId, CourierId, Letter, Setup, last_turn }
 import ./words { card_number }

@@ -1,7 +1,7 @@
 // The table of rooms that all connections share.
 import shared_state { SharedState, Table, Visitor }
 import tasks
-import ./courier { Step }
+import ./orders { Step }
 import ./picture { Picture }
 import ./room { ConnectionId, DoneOutcome, House, Name, Progress, Refusal, Room, View }
 import ./setup { Letter }

@@ -1,6 +1,7 @@
 // What one player can know of a race. All that a player is shown before the end comes from this.
-import ./courier { Courier, Order, Whereabouts }
+import ./courier { Courier, Whereabouts }
 import ./mail { Mail }
+import ./orders { Order }
 import ./setup { Birthday, CourierId, PlayerId, Setup }
 import ./sky { Spot, could_reach, reaches }
 import ./world { Event, Fact, World }

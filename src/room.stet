@@ -2,9 +2,9 @@
 part privacy
 
 import sha256
-import ./courier { Order, Step, max_steps, order_of_turn }
 import ./errands { steps_per_errand }
 import ./mail { only_moved_on }
+import ./orders { Order, Step, max_steps, order_of_turn }
 import ./picture { Picture }
 import ./setup { CardId, CourierId, Letter, PlayerId, Setup, last_turn, max_players, min_players }
 import ./world { World }

@@ -1,8 +1,8 @@
 // What a player is shown during a race. It's drawn from their Picture alone.
-import ./courier { order_of_turn }
 import ./errands { Errand }
 import ./forecast { Forecast }
 import ./mail { Mail }
+import ./orders { order_of_turn }
 import ./picture { Picture }
 import ./setup {
   Birthday, CardId, CourierId, Letter, PlayerId, Setup, cards_per_birthday, last_turn,

@@ -1,7 +1,8 @@
 // How couriers, cards, orders and events are put into words.
 import unicode
-import ./courier { Act, Order, Step, Whereabouts }
+import ./courier { Act, Whereabouts }
 import ./mail { Mail, Setback }
+import ./orders { Order, Step }
 import ./setup { Birthday, CardId, CourierId, Setup }
 
 pub fn courier_name(setup: Setup, id: CourierId) -> Text {

@@ -1,9 +1,10 @@
 // What's really happening in a race. Players are only shown a Picture of it, until it's over.
 import ./courier {
-  Act, Courier, Order, Step, Whereabouts, add_steps, arrivals, has_taken, is_at, is_busy,
-  is_called_for, is_next, is_on_course, on_turn, remembers_truly, serving_order, steps_after,
+  Act, Courier, Whereabouts, arrivals, has_taken, is_at, is_busy, is_called_for, is_next,
+  is_on_course, on_turn, remembers_truly, serving_order, steps_after,
 }
 import ./mail { Item, Mail, cards_in, carrier, only_moved_on }
+import ./orders { Order, Step, add_steps }
 import ./setup { Birthday, CardId, CourierId, Letter, Setup, last_turn }
 import ./sky { Sky, Spot }
 

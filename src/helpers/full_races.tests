@@ -1,6 +1,6 @@
 // Races that are really dealt, and random orders for them.
 import random { Rng }
-import ../courier { OrderKind, Step }
+import ../orders { OrderKind, Step }
 import ../setup { CardId, CourierId, Letter, Setup }
 import ../sky { Planet }
 import ../world { World }

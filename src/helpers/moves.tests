@@ -1,5 +1,5 @@
 // Orders for a test to generate, and the small race that they make.
-import ../courier { OrderKind, Step }
+import ../orders { OrderKind, Step }
 import ../setup { CourierId, Letter }
 import ../sky { Planet, Sky }
 import ../world { World }

@@ -1,5 +1,5 @@
 // A small race that's easy to follow by hand, and what it takes to play one.
-import ../courier { OrderKind, Step }
+import ../orders { OrderKind, Step }
 import ../setup { Birthday, Card, CourierId, Player, Setup }
 import ../sky { Sky }
 import ../world { World }
