@@ -74,8 +74,8 @@ proof fn same_order_this_turn(one: Room, other: Room, connection: ConnectionId) 
 }
 
 proof fn rivals_orders_are_ignored(orders: [Order], courier: CourierId, turn: Int) {
-  claim last_given(orders, courier, turn)
-    == last_given(orders.filter(order => order.courier.player == courier.player), courier, turn)
+  claim given_on(orders, courier, turn)
+    == given_on(orders.filter(order => order.courier.player == courier.player), courier, turn)
 
   if orders.size > 0 {
     rivals_orders_are_ignored(orders[..orders.size - 1], courier, turn)

@@ -4,7 +4,9 @@ part privacy
 import sha256
 import ./errands { steps_per_errand }
 import ./mail { only_moved_on }
-import ./orders { Order, Step, max_steps, order_of_turn }
+import ./orders {
+  Order, OrderKind, Step, all_but_given_on, given_on, is_put, max_steps, order_of_turn,
+}
 import ./picture { Picture }
 import ./setup { CardId, CourierId, Letter, PlayerId, Setup, last_turn, max_players, min_players }
 import ./world { World }
@@ -359,41 +361,53 @@ fn Room.running_race(self) -> read World {
 // Nobody can give or take back an order for someone else's courier.
 spec fn only_own_orders_changed(before: Room, after: Room, connection: ConnectionId) -> Bool {
   every order: Order {
-    has_order(after, order) == has_order(before, order)
+    orders_in(after).has(order) == orders_in(before).has(order)
       or before.seats.get(order.courier.player)?.presence == :here(connection)
   }
 }
 
-spec fn has_order(it: Room, order: Order) -> Bool {
-  it.race is some(race) and race.world.orders.has(order)
+// The connection has a seat in a race that isn't over.
+spec fn is_playing(it: Room, connection: ConnectionId) -> Bool {
+  it.race is some(race) and race.world.turn <= last_turn and is_seated(it, connection)
+}
+
+spec fn names_real_cards(it: Room, steps: [Step]) -> Bool {
+  it.race is some(race) and every step in steps {
+    if step is :get(id) | :give(id) { id < race.world.setup.cards.size }
+  }
+}
+
+// The player's courier now has just this order for this turn, which starts from their home. No
+// other order has changed.
+spec fn has_ordered(
+  before: Room,
+  after: Room,
+  connection: ConnectionId,
+  letter: Letter,
+  kind: OrderKind,
+  steps: [Step],
+) -> Bool {
+  after.race is some(race)
+    and race.world.orders.last()?.courier.player is some(player)
+    and sits_at(after, connection, player)
+    and is_put(
+      orders_in(before),
+      orders_in(after),
+      CourierId { player, letter },
+      kind,
+      steps,
+      race.world.setup.home_spot(player, race.world.turn),
+    )
 }
 
 pub fn Room.send(edit self, connection: ConnectionId, letter: Letter, steps: [Step]) {
   claim only_own_orders_changed(old self, self, connection)
   claim if fails { self == old self }
 
-  // Any order that names real cards is sent as it was given, whatever has become of them. It
-  // replaces only this turn's order for that courier.
-  claim succeeds
-    == (old @race is some(was)
-      and was.world.turn <= last_turn
-      and is_seated(old self, connection)
-      and every step in steps {
-        if step is :get(id) | :give(id) { id < was.world.setup.cards.size }
-      })
-
+  // Any order that names real cards is sent as it was given, whatever has become of them.
+  claim succeeds == (is_playing(old self, connection) and names_real_cards(old self, steps))
   claim if succeeds {
-    @race is some(race)
-      and race.world.orders.last() is some(order)
-      and sits_at(self, connection, order.courier.player)
-      and order.courier.letter == letter
-      and order.kind is :send
-      and order.steps == steps
-      and order.sent == race.world.setup.home_spot(order.courier.player, race.world.turn)
-      and race.world.orders
-        == orders_in(old self)
-            .filter(other => other.courier != order.courier or other.sent.turn != race.world.turn)
-          + [order]
+    has_ordered(old self, self, connection, letter, :send, steps)
   }
 
   check_cards(@running_race(), steps)
@@ -407,28 +421,15 @@ pub fn Room.then(edit self, connection: ConnectionId, letter: Letter, steps: [St
 
   // Any steps that name real cards are accepted, unless they'd take this turn's order over 8.
   spec earlier = given_this_turn(old self, connection, letter)
+  spec all_steps = (earlier?.steps else []) + steps
   claim succeeds
-    == (old @race is some(was)
-      and was.world.turn <= last_turn
-      and is_seated(old self, connection)
-      and (earlier?.steps.size else 0) + steps.size <= 8
-      and every step in steps {
-        if step is :get(id) | :give(id) { id < was.world.setup.cards.size }
-      })
+    == (is_playing(old self, connection)
+      and names_real_cards(old self, steps)
+      and all_steps.size <= 8)
 
   // They go on the end of this turn's order, which stays the kind that it was.
   claim if succeeds {
-    @race is some(race)
-      and race.world.orders.last() is some(order)
-      and sits_at(self, connection, order.courier.player)
-      and order.courier.letter == letter
-      and order.kind == (earlier?.kind else :then)
-      and order.steps == (earlier?.steps else []) + steps
-      and order.sent == race.world.setup.home_spot(order.courier.player, race.world.turn)
-      and race.world.orders
-        == orders_in(old self)
-            .filter(other => other.courier != order.courier or other.sent.turn != race.world.turn)
-          + [order]
+    has_ordered(old self, self, connection, letter, earlier?.kind else :then, all_steps)
   }
 
   running = @running_race()
@@ -454,11 +455,7 @@ pub fn Room.view_for_errands(self, connection: ConnectionId, letter: Letter) -> 
 
 spec fn given_this_turn(it: Room, connection: ConnectionId, letter: Letter) -> Order? {
   (race, player) = (try it.race, try it.seat_of(connection))
-  last_given(race.world.orders, CourierId { player, letter }, race.world.turn)
-}
-
-spec fn last_given(orders: [Order], courier: CourierId, turn: Int) -> Order? {
-  orders.last_where(order => order.courier == courier and order.sent.turn == turn)
+  given_on(race.world.orders, CourierId { player, letter }, race.world.turn)
 }
 
 fn check_cards(race: World, steps: [Step]) {
@@ -480,17 +477,13 @@ pub fn Room.cancel(edit self, connection: ConnectionId, letter: Letter) {
   claim if succeeds {
     @race is some(race)
       and @seat_of(connection) is some(player)
-      and race.world.orders == orders_in(old self).filter(
-        order => order.courier != CourierId { player, letter } or order.sent.turn != race.world.turn
-      )
+      and race.world.orders
+        == all_but_given_on(orders_in(old self), CourierId { player, letter }, race.world.turn)
   }
 
   courier = CourierId { player: @player_at(connection), letter }
   running = @running_race()
-  if not running.orders.any(order => order.courier == courier and order.sent.turn == running.turn) {
-    fail Refusal.no_order
-  }
-
+  if order_of_turn(running.orders, courier, running.turn) is none { fail Refusal.no_order }
   @edit_race((edit race) => race.cancel(courier))
 }
 
@@ -500,8 +493,7 @@ pub fn Room.mark_done(edit self, connection: ConnectionId, now: MonotonicTime) -
 
   // Any player in a race can end their turn, and the last to do so ends it for everyone. It never
   // takes more than two tries.
-  claim succeeds
-    == (old @race is some(was) and was.world.turn <= last_turn and is_seated(old self, connection))
+  claim succeeds == is_playing(old self, connection)
   claim if succeeds {
     not waits_for_nobody(self)
       and @seat_of(connection) is some(player)

@@ -4,7 +4,7 @@ import ./courier {
   is_on_course, on_turn, remembers_truly, serving_order, steps_after,
 }
 import ./mail { Item, Mail, cards_in, carrier, only_moved_on }
-import ./orders { Order, Step, add_steps }
+import ./orders { Order, Step, add_steps, all_but_given_on, is_put, put_order, take_back }
 import ./setup { Birthday, CardId, CourierId, Letter, Setup, last_turn }
 import ./sky { Sky, Spot }
 
@@ -101,18 +101,17 @@ pub fn World.missed(self) -> List<Birthday> {
 pub fn World.send(edit self, courier: CourierId, take steps: List<Step>) {
   // Sending only starts a signal, from here and now.
   claim self == World { ..old self, orders: @orders }
-  claim @orders
-    == (old @orders).filter(order => order.courier != courier or order.sent.turn != @turn) + [
-      Order {
-        courier,
-        kind: :send,
-        steps: old steps,
-        sent: @setup.home_spot(courier.player, @turn),
-      },
-    ]
+  claim is_put(
+    old @orders,
+    @orders,
+    courier,
+    :send,
+    old steps,
+    @setup.home_spot(courier.player, @turn),
+  )
 
-  @cancel(courier)
-  @orders.push(Order { courier, kind: :send, steps, sent: @setup.home_spot(courier.player, @turn) })
+  sent = @setup.home_spot(courier.player, @turn)
+  put_order(edit @orders, Order { courier, kind: :send, steps, sent })
 }
 
 // Sends a `then` from its player's home, or lengthens the order given to that courier this turn.
@@ -125,10 +124,9 @@ pub fn World.then(edit self, courier: CourierId, steps: [Step]) {
 // Takes back this turn's order. One from an earlier turn has left, and nothing can catch it.
 pub fn World.cancel(edit self, courier: CourierId) {
   claim self == World { ..old self, orders: @orders }
-  claim @orders
-    == (old @orders).filter(order => order.courier != courier or order.sent.turn != @turn)
+  claim @orders == all_but_given_on(old @orders, courier, @turn)
 
-  @orders.retain(order => order.courier != courier or order.sent.turn != @turn)
+  take_back(edit @orders, courier, @turn)
 }
 
 pub fn World.play_turn(edit self) {
