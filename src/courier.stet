@@ -1,6 +1,6 @@
 // A courier, and how it hears and follows orders. It only ever acts on what's aboard, what it
 // remembers doing, and what it finds on the planet where it has landed.
-import ./mail { Mail, Setback, bag_size, cards_in, carrier, only_moved_on }
+import ./mail { Mail, Setback, bag_size, cards_in, cards_only_advance, carrier }
 import ./orders { Order, Step }
 import ./setup { Card, CardId, CourierId, Setup }
 import ./sky { Flight, Planet, Sky, Spot, could_reach, is_in_couriers_range, passes, reaches }
@@ -301,7 +301,7 @@ pub spec fn is_busy(courier: Courier, cards: [Card], turn: Int) -> Bool {
 // Takes the steps that the courier has left, as far as it can this turn.
 pub fn Courier.work(edit self, edit mail: Mail, setup: Setup, turn: Int) -> List<Act> {
   claim @id == old @id and @last_heard == old @last_heard
-  claim only_moved_on(old mail, mail) and cards_in(mail) == cards_in(old mail)
+  claim cards_only_advance(old mail, mail) and cards_in(mail) == cards_in(old mail)
   claim accounts_for(result, @id, old mail, mail, turn)
 
   spec here = on_turn(old @whereabouts, turn)
@@ -334,7 +334,7 @@ pub fn Courier.work(edit self, edit mail: Mail, setup: Setup, turn: Int) -> List
     invariant @id == old @id and @last_heard == old @last_heard and @whereabouts == here
     invariant @steps_left.size <= steps.size
       and @steps_left == steps[steps.size - @steps_left.size..]
-    invariant only_moved_on(old mail, mail) and cards_in(mail) == cards
+    invariant cards_only_advance(old mail, mail) and cards_in(mail) == cards
     invariant accounts_for(acts, @id, old mail, mail, turn)
     invariant every act in acts { is_called_for(act, steps, here, @gone, cards) }
     invariant learns_from(acts, old @gone, @gone, here, cards)
@@ -360,7 +360,7 @@ fn Courier.try_step(
   edit acts: List<Act>,
 ) -> Bool {
   claim @id == old @id and @last_heard == old @last_heard
-  claim only_moved_on(old mail, mail)
+  claim cards_only_advance(old mail, mail)
   claim is_next(old @whereabouts, @whereabouts, setup.sky, turn)
   claim @steps_left == old @steps_left and cards_in(mail) == cards_in(old mail)
   claim (old acts).is_prefix_of(acts)

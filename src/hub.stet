@@ -3,7 +3,7 @@ import shared_state { SharedState, Table, Visitor }
 import tasks
 import ./orders { Step }
 import ./picture { Picture }
-import ./room { ConnectionId, DoneOutcome, House, Name, Progress, Refusal, Room, View }
+import ./room { ConnectionId, Departure, DoneOutcome, House, Name, Progress, Refusal, Room, View }
 import ./setup { Letter }
 
 const any_room_changed = tasks.Notify.new()
@@ -28,7 +28,7 @@ pub fn new(max_rooms: Int) -> SharedState<Hub> {
 
 // A connection's hold on a seat. However the connection ends, dropping this tells the room.
 pub unique type Ticket { room_id: RoomId, connection: ConnectionId }
-  cleanup leave(room_id, connection, false)
+  cleanup leave(room_id, connection, :dropped)
 
 fn room_changed(room_id: RoomId) -> tasks.Notify { any_room_changed.derive(room_id.number) }
 
@@ -89,8 +89,8 @@ pub fn rejoin(room_name: Name, key: Str) -> Ticket {
   Ticket { room_id, connection }
 }
 
-fn leave(room_id: RoomId, connection: ConnectionId, has_quit: Bool) {
-  _ = change_room(room_id, (edit it) => it.leave(connection, has_quit, Clock.monotonic()))
+fn leave(room_id: RoomId, connection: ConnectionId, departure: Departure) {
+  _ = change_room(room_id, (edit it) => it.leave(connection, departure, Clock.monotonic()))
 }
 
 // Ends each turn whose time is up, until the server stops.
@@ -142,7 +142,7 @@ pub fn Ticket.mark_done(self) -> DoneOutcome {
   @act((edit it) => it.mark_done(@connection, Clock.monotonic()))
 }
 
-pub fn Ticket.quit(self) { leave(@room_id, @connection, true) }
+pub fn Ticket.quit(self) { leave(@room_id, @connection, :quit) }
 
 // A ticket's room can only have gone after another connection took over its seat.
 fn Ticket.act<T: Owned>(self, change: fn(edit Room) -> T fails Refusal) -> T {

@@ -11,7 +11,7 @@ test "a full server forgets a deserted room, but never one with a player in it" 
   for i in 0..max_rooms { hub.room("r{i}").join("ann", "key", ConnectionId(i)) }
   expect hub.open("extra") fails Refusal.server_full
 
-  hub.room("r7").leave(ConnectionId(7), false, Clock.monotonic())
+  hub.room("r7").leave(ConnectionId(7), :dropped, Clock.monotonic())
   hub.room("extra").join("ann", "key", ConnectionId(max_rooms))
   expect hub.rooms.size() == max_rooms and not hub.rooms.any((id, _) => id.name == "r7")
 }

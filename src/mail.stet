@@ -31,7 +31,7 @@ pub type Mail { pub readonly items: List<Item> }
 spec fn came_first(item: Item) -> Bool { item.place is :delivered(delivery) and delivery.is_first }
 
 // No card appears, vanishes, changes couriers or comes back once it's delivered.
-pub spec fn only_moved_on(before: Mail, after: Mail) -> Bool {
+pub spec fn cards_only_advance(before: Mail, after: Mail) -> Bool {
   after.items.size == before.items.size and every id, was in before.items {
     now = after.items[id]
     now.card == was.card and match was.place {

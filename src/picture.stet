@@ -71,19 +71,19 @@ pub fn Picture.turn(self) -> Int { @here.turn }
 
 // The news that wasn't in an earlier turn's picture.
 pub fn Picture.news_since(self, turn: Int) -> List<Event> {
-  then = @setup.home_spot(@player, turn)
-  @news.filter(event => was_unknown(event.spot, then))
+  earlier_home = @setup.home_spot(@player, turn)
+  @news.filter(event => was_unknown(event.spot, earlier_home))
 }
 
 pub fn Picture.missed_since(self, turn: Int) -> List<Birthday> {
-  then = @setup.home_spot(@player, turn)
-  @missed.filter(birthday => was_unknown(@setup.birthday_spot(birthday), then))
+  earlier_home = @setup.home_spot(@player, turn)
+  @missed.filter(birthday => was_unknown(@setup.birthday_spot(birthday), earlier_home))
 }
 
 // Even what happened at home on that turn was unknown, since a turn is played after its picture is
 // shown.
-fn was_unknown(happened: Spot, then: Spot) -> Bool {
-  happened.turn == then.turn or not reaches(happened, then)
+fn was_unknown(happened: Spot, home: Spot) -> Bool {
+  happened.turn == home.turn or not reaches(happened, home)
 }
 
 // Where the cards are, going by the news. Nothing outruns a signal, so the news of a card's move

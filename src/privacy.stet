@@ -37,8 +37,8 @@ fn answer_to(
   :accepted
 }
 
-spec fn own_orders(race: World, player: PlayerId) -> [Order] {
-  race.orders.filter(order => order.courier.player == player)
+spec fn own_orders(world: World, player: PlayerId) -> [Order] {
+  world.orders.filter(order => order.courier.player == player)
 }
 
 // The two races may differ in all else: the cards, the couriers, the events, the rivals' orders,

@@ -3,7 +3,7 @@ part privacy
 
 import sha256
 import ./errands { steps_per_errand }
-import ./mail { only_moved_on }
+import ./mail { cards_only_advance }
 import ./orders {
   Order, OrderKind, Step, all_but_given_on, given_on, is_put, max_steps, order_of_turn,
 }
@@ -42,6 +42,10 @@ type Presence =
   | dropped  // The connection was lost, and the others wait for the player.
   | away     // They've waited out one turn's clock, and won't wait again.
   | quit
+
+// How a connection leaves its seat. One that just ends has `dropped`, and its player may be trying
+// to get back.
+pub type Departure = quit | dropped
 
 type Seat {
   name: Name,
@@ -145,7 +149,7 @@ spec fn follows(before: World, after: World) -> Bool {
     } else {
       before.turn <= last_turn
         and after.turn == before.turn + 1
-        and only_moved_on(before.mail, after.mail)
+        and cards_only_advance(before.mail, after.mail)
     }
 }
 
@@ -309,18 +313,17 @@ spec fn is_left_alone(before: Room, after: Room, player: PlayerId) -> Bool {
   }
 }
 
-// `has_quit` is false if the connection just ended, and the player may be trying to get back.
-pub fn Room.leave(edit self, connection: ConnectionId, has_quit: Bool, now: MonotonicTime) {
+pub fn Room.leave(edit self, connection: ConnectionId, departure: Departure, now: MonotonicTime) {
   claim clock_starts_now(old self, self, now)
   claim if old @race is not none { respects_the_others(old self, self, connection) }
 
   // Losing a connection never costs anyone their race, or its replay.
-  claim has_quit or no_seat_given_up(old self, self)
+  claim departure is :quit or no_seat_given_up(old self, self)
 
   // A player who quits isn't waited for, and one who's cut off is still expected back.
   claim if old @race is not none and (old self).seat_of(connection) is some(player) {
     not waits_for_nobody(self)
-      and @seats[player].presence == if has_quit { :quit } else { :dropped }
+      and @seats[player].presence == if departure is :quit { :quit } else { :dropped }
       and if not is_attended(self) { @race?.deadline == now + 1h }
   }
 
@@ -330,7 +333,7 @@ pub fn Room.leave(edit self, connection: ConnectionId, has_quit: Bool, now: Mono
     return
   }
 
-  @seats[player].presence = if has_quit { :quit } else { :dropped }
+  @seats[player].presence = if departure is :quit { :quit } else { :dropped }
   if @is_deserted() and edit @race is some(race) { race.deadline = now + pause_limit }
   @end_turn_if_all_done(now)
 }
@@ -352,7 +355,7 @@ pub fn Room.start(
   @race = Race { world: Frozen.of(dealt), turn_time, deadline: now + turn_time }
 }
 
-fn Room.running_race(self) -> read World {
+fn Room.running_world(self) -> read World {
   race = @race else fail Refusal.not_started
   if race.world.is_over() { fail Refusal.over }
   race.world
@@ -410,9 +413,9 @@ pub fn Room.send(edit self, connection: ConnectionId, letter: Letter, steps: [St
     has_ordered(old self, self, connection, letter, :send, steps)
   }
 
-  check_cards(@running_race(), steps)
+  check_cards(@running_world(), steps)
   courier = CourierId { player: @player_at(connection), letter }
-  @edit_race((edit race) => race.send(courier, copy steps))
+  @edit_world((edit it) => it.send(courier, copy steps))
 }
 
 pub fn Room.then(edit self, connection: ConnectionId, letter: Letter, steps: [Step]) {
@@ -432,11 +435,11 @@ pub fn Room.then(edit self, connection: ConnectionId, letter: Letter, steps: [St
     has_ordered(old self, self, connection, letter, earlier?.kind else :then, all_steps)
   }
 
-  running = @running_race()
+  world = @running_world()
   courier = CourierId { player: @player_at(connection), letter }
-  check_space(running, courier, steps.size)
-  check_cards(running, steps)
-  @edit_race((edit race) => race.then(courier, steps))
+  check_space(world, courier, steps.size)
+  check_cards(world, steps)
+  @edit_world((edit it) => it.then(courier, steps))
 }
 
 // The picture to choose a courier's errand from. It's refused whenever a `then` for one would be.
@@ -447,10 +450,10 @@ pub fn Room.view_for_errands(self, connection: ConnectionId, letter: Letter) -> 
       and result == Picture.of(race.world, result.player)
   }
 
-  running = @running_race()
+  world = @running_world()
   player = @player_at(connection)
-  check_space(running, CourierId { player, letter }, steps_per_errand)
-  Picture.of(running, player)
+  check_space(world, CourierId { player, letter }, steps_per_errand)
+  Picture.of(world, player)
 }
 
 spec fn given_this_turn(it: Room, connection: ConnectionId, letter: Letter) -> Order? {
@@ -458,14 +461,14 @@ spec fn given_this_turn(it: Room, connection: ConnectionId, letter: Letter) -> O
   given_on(race.world.orders, CourierId { player, letter }, race.world.turn)
 }
 
-fn check_cards(race: World, steps: [Step]) {
-  cards = race.setup.cards.size
+fn check_cards(world: World, steps: [Step]) {
+  cards = world.setup.cards.size
   if steps.any(step => step is :get(id) | :give(id) and id >= cards) { fail Refusal.no_such_card }
 }
 
 // Fails unless the courier's order of this turn has space for more steps.
-fn check_space(race: World, courier: CourierId, more_steps: Size) {
-  given = order_of_turn(race.orders, courier, race.turn)?.steps.size else 0
+fn check_space(world: World, courier: CourierId, more_steps: Size) {
+  given = order_of_turn(world.orders, courier, world.turn)?.steps.size else 0
   if given + more_steps > max_steps { fail Refusal.too_many_steps }
 }
 
@@ -482,9 +485,9 @@ pub fn Room.cancel(edit self, connection: ConnectionId, letter: Letter) {
   }
 
   courier = CourierId { player: @player_at(connection), letter }
-  running = @running_race()
-  if order_of_turn(running.orders, courier, running.turn) is none { fail Refusal.no_order }
-  @edit_race((edit race) => race.cancel(courier))
+  world = @running_world()
+  if order_of_turn(world.orders, courier, world.turn) is none { fail Refusal.no_order }
+  @edit_world((edit it) => it.cancel(courier))
 }
 
 pub fn Room.mark_done(edit self, connection: ConnectionId, now: MonotonicTime) -> DoneOutcome {
@@ -503,7 +506,7 @@ pub fn Room.mark_done(edit self, connection: ConnectionId, now: MonotonicTime) -
 
   // The first `done` within 5 seconds of running out of time doesn't count, and every other does.
   claim if succeeds and (old self).seat_of(connection) is some(player) {
-    if old @seats[player].ran_out_at is some(then) and now <= then + 5s {
+    if old @seats[player].ran_out_at is some(ran_out_at) and now <= ran_out_at + 5s {
       @race is some(race)
         and result == :late(race.world.turn)
         and @race == old @race
@@ -513,9 +516,12 @@ pub fn Room.mark_done(edit self, connection: ConnectionId, now: MonotonicTime) -
     }
   }
 
-  turn = @running_race().turn
+  turn = @running_world().turn
   edit seat = @seats[@player_at(connection)]
-  if seat.ran_out_at.take() is some(then) and now <= then + late_window { return :late(turn) }
+  if seat.ran_out_at.take() is some(ran_out_at) and now <= ran_out_at + late_window {
+    return :late(turn)
+  }
+
   seat.is_done = true
   @end_turn_if_all_done(now)
   :counted
@@ -599,7 +605,7 @@ fn Room.end_turn(edit self, now: MonotonicTime) {
   for edit seat in @seats { seat.is_done = false }
 }
 
-fn Room.edit_race(edit self, change: nonblocking fn(edit World)) {
+fn Room.edit_world(edit self, change: nonblocking fn(edit World)) {
   edit race = @race else panic("the race has started")
   race.world.edit_value(it => change(edit it))
 }

@@ -42,7 +42,7 @@ test "a done counts unless it's the first on its connection, within 5 seconds of
         terminals[player].ran_out_at = none
       }
       (5, some(connection)) => {
-        it.leave(connection, rng.chance(0.5), now)
+        it.leave(connection, if rng.chance(0.5) { :quit } else { :dropped }, now)
         terminals[player].connection = none
       }
       (6, some(connection)) => {
@@ -50,7 +50,7 @@ test "a done counts unless it's the first on its connection, within 5 seconds of
         it.cancel(connection, :a)
       }
       (_, some(connection)) => {
-        is_late = terminals[player].ran_out_at.take() is some(then) and now - then <= 5s
+        is_late = terminals[player].ran_out_at.take() is some(ran_out_at) and now - ran_out_at <= 5s
         outcome = it.mark_done(connection, now)
         has_counted = it.seats[player].is_done or it.turn() > turn
         expect has_counted == not is_late

@@ -3,7 +3,7 @@ import ./courier {
   Act, Courier, Whereabouts, arrivals, has_taken, is_at, is_busy, is_called_for, is_next,
   is_on_course, on_turn, remembers_truly, serving_order, steps_after,
 }
-import ./mail { Item, Mail, cards_in, carrier, only_moved_on }
+import ./mail { Item, Mail, cards_in, cards_only_advance, carrier }
 import ./orders { Order, Step, add_steps, all_but_given_on, is_put, put_order, take_back }
 import ./setup { Birthday, CardId, CourierId, Letter, Setup, last_turn }
 import ./sky { Sky, Spot }
@@ -35,7 +35,7 @@ pub type World {
     every id: CardId { courier.gone.has(id) == has_learned(@events, courier.id, id) }
   }
   claim every courier in @couriers { remembers_truly(courier, @mail) }
-  claim every method { only_moved_on(old @mail, @mail) }
+  claim every method { cards_only_advance(old @mail, @mail) }
   claim every method { @turn >= old @turn and @setup == old @setup }
   // An order that left on an earlier turn can't be called back or changed, and none is backdated.
   claim every method {
@@ -142,7 +142,7 @@ pub fn World.play_turn(edit self) {
   claim @turn == old @turn + 1 and @orders == old @orders and @setup == old @setup
 
   // No courier jumps, and each event is stamped with this turn and the place where its courier is.
-  claim every i, was in old @couriers { moved_on(was, @couriers[i], @setup.sky, old @turn) }
+  claim every i, was in old @couriers { makes_no_jump(was, @couriers[i], @setup.sky, old @turn) }
   claim (old @events).is_prefix_of(@events)
   claim every at in old @events.size..@events.size {
     any was in old @couriers { is_stamped(@events[at], was, @setup.sky, old @turn) }
@@ -177,7 +177,7 @@ pub fn World.play_turn(edit self) {
   for served, i in queue {
     invariant every k in served..queue.size { @couriers[queue[k]] == listening.couriers[queue[k]] }
     invariant every k in 0..served {
-      moved_on(listening.couriers[queue[k]], @couriers[queue[k]], @setup.sky, @turn)
+      makes_no_jump(listening.couriers[queue[k]], @couriers[queue[k]], @setup.sky, @turn)
         and @couriers[queue[k]].last_heard == listening.couriers[queue[k]].last_heard
         and is_rest_of(@couriers[queue[k]].steps_left, listening.couriers[queue[k]].steps_left)
     }
@@ -198,7 +198,7 @@ spec fn is_rest_of(left: [Step], steps: [Step]) -> Bool {
   left.size <= steps.size and left == steps[steps.size - left.size..]
 }
 
-spec fn moved_on(was: Courier, now: Courier, sky: Sky, turn: Int) -> Bool {
+spec fn makes_no_jump(was: Courier, now: Courier, sky: Sky, turn: Int) -> Bool {
   now.id == was.id and is_next(on_turn(was.whereabouts, turn), now.whereabouts, sky, turn)
 }
 
@@ -321,7 +321,7 @@ fn World.serve(edit self, i: Size) {
     and @orders == old @orders
     and @couriers[i].last_heard == old @couriers[i].last_heard
   claim is_rest_of(@couriers[i].steps_left, old @couriers[i].steps_left)
-  claim moved_on(old @couriers[i], @couriers[i], @setup.sky, @turn)
+  claim makes_no_jump(old @couriers[i], @couriers[i], @setup.sky, @turn)
   claim (old @events).is_prefix_of(@events)
   claim every at in old @events.size..@events.size {
     is_stamped(@events[at], old @couriers[i], @setup.sky, @turn)
