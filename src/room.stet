@@ -11,8 +11,8 @@ import ./picture { Picture }
 import ./setup { CardId, CourierId, Letter, PlayerId, Setup, last_turn, max_players, min_players }
 import ./world { World }
 
-// How long a race is kept while nobody is connected to it.
-const pause_limit = 1h
+// How long a race is kept while nobody is connected to it, whether it's paused or over.
+const deserted_limit = 1h
 
 // How long after the clock ends a turn a `done` may still have been meant for it.
 const late_window = 5s
@@ -63,13 +63,26 @@ pub type DoneOutcome = counted | late(running_turn: Int)
 // How the server's owner wants races to be run. A seed deals every race the same way.
 pub data House { turn_time: Duration, seed: u64? }
 
-// The World is Frozen because every change to a room is made on a copy of it. `deadline` is when
-// the turn ends, or while nobody is here, when the race is given up.
-type Race { world: Frozen<World>, turn_time: Duration, deadline: MonotonicTime }
+// What a race's clock is counting down to.
+type Timer =
+  | end_of_turn(MonotonicTime)
+  | giving_up(MonotonicTime)  // Nobody is at the race, which is paused or over.
+  | stopped                   // The race is over, and someone is still at it.
+
+// The World is Frozen because every change to a room is made on a copy of it.
+type Race { world: Frozen<World>, turn_time: Duration, timer: Timer }
 
 // Once the race has started, a seat's position is its PlayerId.
 pub type Room { seats: List<Seat> = [], race: Race? = none }
   claim @seats.size <= max_players
+  // The timer that's running is the one that the race and its seats call for.
+  claim if @race is some(race) {
+    match race.timer {
+      :end_of_turn(_) => is_attended(self) and race.world.turn <= last_turn
+      :giving_up(_) => not is_attended(self)
+      :stopped => is_attended(self) and race.world.turn > last_turn
+    }
+  }
   // A turn only ends early if its players are done, so that leaves none of them late. Nor does the
   // clock if they're done, so a refusal can't tell them which of the two ended the turn.
   claim every seat in @seats {
@@ -107,7 +120,7 @@ pub type Room { seats: List<Seat> = [], race: Race? = none }
     if old @race is some(was) and @race is some(race) {
       race.turn_time == was.turn_time
         and if is_attended(old self) == is_attended(self) and race.world.turn == was.world.turn {
-          race.deadline == was.deadline
+          race.timer == was.timer
         }
     }
   }
@@ -159,9 +172,9 @@ spec fn is_attended(it: Room) -> Bool {
 
 // A new turn gets one turn's time, and so does one that's resumed after a pause.
 spec fn clock_starts_now(before: Room, after: Room, now: MonotonicTime) -> Bool {
-  if after.race is some(race) and is_attended(after) {
+  if after.race is some(race) and is_attended(after) and race.world.turn <= last_turn {
     was_running = is_attended(before) and before.race?.world.turn == race.world.turn
-    was_running or race.deadline == now + race.turn_time
+    was_running or race.timer == :end_of_turn(now + race.turn_time)
   } else {
     true
   }
@@ -186,7 +199,9 @@ pub type View =
 
 pub fn Room.new() -> Room { Room {} }
 
-pub fn Room.is_deserted(self) -> Bool { not @seats.any(seat => seat.presence is :here(_)) }
+pub fn Room.is_deserted(self) -> Bool { not is_anyone_here(@seats) }
+
+fn is_anyone_here(seats: [Seat]) -> Bool { seats.any(seat => seat.presence is :here(_)) }
 
 pub fn Room.is_over(self) -> Bool { @race is some(race) and race.world.is_over() }
 
@@ -239,7 +254,7 @@ pub fn Room.view(self, connection: ConnectionId) -> View {
         and race.world.turn <= last_turn
         and sits_at(self, connection, seen.player)
         and seen == Picture.of(race.world, seen.player)
-        and deadline == race.deadline
+        and race.timer == :end_of_turn(deadline)
       :over(ended, viewer) => @race is some(race)
         and race.world.turn > last_turn
         and sits_at(self, connection, viewer)
@@ -250,7 +265,8 @@ pub fn Room.view(self, connection: ConnectionId) -> View {
   player = @player_at(connection)
   race = @race else return :lobby(@names())
   if race.world.is_over() { return :over(race.world, player) }
-  :racing(Picture.of(race.world, player), race.deadline)
+  :end_of_turn(deadline) = race.timer else panic("a turn is timed while anyone is here")
+  :racing(Picture.of(race.world, player), deadline)
 }
 
 pub fn Room.join(edit self, name: Name, key: Str, connection: ConnectionId) {
@@ -289,10 +305,9 @@ pub fn Room.rejoin(edit self, key: Str, connection: ConnectionId, now: Monotonic
   }
 
   player = @seat_with_key(key) else fail Refusal.wrong_key
-  was_paused = @is_deserted()
   @seats[player].presence = :here(connection)
   @seats[player].ran_out_at = none
-  if was_paused and edit @race is some(race) { race.deadline = now + race.turn_time }
+  if edit @race is some(race) and race.timer is :giving_up(_) { race.time_turn(now) }
   @end_turn_if_all_done(now)
 }
 
@@ -324,17 +339,17 @@ pub fn Room.leave(edit self, connection: ConnectionId, departure: Departure, now
   claim if old @race is not none and (old self).seat_of(connection) is some(player) {
     not waits_for_nobody(self)
       and @seats[player].presence == if departure is :quit { :quit } else { :dropped }
-      and if not is_attended(self) { @race?.deadline == now + 1h }
+      and if not is_attended(self) { @race?.timer == :giving_up(now + 1h) }
   }
 
   player = @seat_of(connection) else return
-  if @race is none {
+  edit race = @race else {
     @seats.remove(player)
     return
   }
 
   @seats[player].presence = if departure is :quit { :quit } else { :dropped }
-  if @is_deserted() and edit @race is some(race) { race.deadline = now + pause_limit }
+  if not is_anyone_here(@seats) { race.timer = :giving_up(now + deserted_limit) }
   @end_turn_if_all_done(now)
 }
 
@@ -352,7 +367,7 @@ pub fn Room.start(
   if @race is not none { fail Refusal.started }
   if @seats.size < min_players { fail Refusal.too_few }
   dealt = World(Setup.random(@names(), seed))
-  @race = Race { world: Frozen.of(dealt), turn_time, deadline: now + turn_time }
+  @race = Race { world: Frozen.of(dealt), turn_time, timer: :end_of_turn(now + turn_time) }
 }
 
 fn Room.running_world(self) -> read World {
@@ -415,7 +430,7 @@ pub fn Room.send(edit self, connection: ConnectionId, letter: Letter, steps: [St
 
   check_cards(@running_world(), steps)
   courier = CourierId { player: @player_at(connection), letter }
-  @edit_world((edit it) => it.send(courier, copy steps))
+  @started_race().world.edit_value(it => it.send(courier, copy steps))
 }
 
 pub fn Room.then(edit self, connection: ConnectionId, letter: Letter, steps: [Step]) {
@@ -439,7 +454,7 @@ pub fn Room.then(edit self, connection: ConnectionId, letter: Letter, steps: [St
   courier = CourierId { player: @player_at(connection), letter }
   check_space(world, courier, steps.size)
   check_cards(world, steps)
-  @edit_world((edit it) => it.then(courier, steps))
+  @started_race().world.edit_value(it => it.then(courier, steps))
 }
 
 // The picture to choose a courier's errand from. It's refused whenever a `then` for one would be.
@@ -487,7 +502,7 @@ pub fn Room.cancel(edit self, connection: ConnectionId, letter: Letter) {
   courier = CourierId { player: @player_at(connection), letter }
   world = @running_world()
   if order_of_turn(world.orders, courier, world.turn) is none { fail Refusal.no_order }
-  @edit_world((edit it) => it.cancel(courier))
+  @started_race().world.edit_value(it => it.cancel(courier))
 }
 
 pub fn Room.mark_done(edit self, connection: ConnectionId, now: MonotonicTime) -> DoneOutcome {
@@ -527,27 +542,26 @@ pub fn Room.mark_done(edit self, connection: ConnectionId, now: MonotonicTime) -
   :counted
 }
 
-fn Room.is_racing(self) -> Bool { @race is some(race) and not race.world.is_over() }
-
 spec fn has_run_out(it: Room, now: MonotonicTime) -> Bool {
-  it.race is some(race)
-    and race.world.turn <= last_turn
-    and is_attended(it)
-    and now >= race.deadline
+  it.race is some(race) and race.timer is :end_of_turn(deadline) and now >= deadline
 }
 
 spec fn is_given_up(it: Room, now: MonotonicTime) -> Bool {
-  it.race is some(race) and not is_attended(it) and now >= race.deadline
+  it.race is some(race) and race.timer is :giving_up(deadline) and now >= deadline
 }
 
 pub fn Room.is_due(self, now: MonotonicTime) -> Bool {
   claim result == (has_run_out(self, now) or is_given_up(self, now))
 
-  @race is some(race) and now >= race.deadline and (@is_racing() or @is_deserted())
+  race = @race else return false
+  match race.timer {
+    :end_of_turn(deadline) | :giving_up(deadline) => now >= deadline
+    :stopped => false
+  }
 }
 
-// Ends the turn if its time is up, and any orders that were given are sent. But if nobody is here,
-// it's the pause that has run out, and the race is given up.
+// Ends the turn if its time is up, and any orders that were given are sent. Or if nobody has been
+// here for an hour, gives the race up, whether it's paused or only kept for its replay.
 pub fn Room.watch_clock(edit self, now: MonotonicTime) {
   claim clock_starts_now(old self, self, now)
   claim if old @race is some(was) {
@@ -555,7 +569,7 @@ pub fn Room.watch_clock(edit self, now: MonotonicTime) {
       and race.world.turn == was.world.turn + if has_run_out(old self, now) { 1 } else { 0 }
   }
 
-  // The clock unseats nobody, and only gives a race up once its pause has run out.
+  // The clock unseats nobody, and only gives a race up once nobody has been here for its hour.
   claim every player, was in old @seats {
     @seats[player].presence
       == if is_given_up(old self, now) {
@@ -580,7 +594,7 @@ pub fn Room.watch_clock(edit self, now: MonotonicTime) {
   }
 
   if not @is_due(now) { return }
-  if @is_deserted() {
+  if @started_race().timer is :giving_up(_) {
     for edit seat in @seats { seat.presence = :quit }
     return
   }
@@ -595,17 +609,21 @@ pub fn Room.watch_clock(edit self, now: MonotonicTime) {
 
 fn Room.end_turn_if_all_done(edit self, now: MonotonicTime) {
   is_all_done = @seats.all(seat => seat.is_done or seat.presence is :away | :quit)
-  if is_all_done and @is_racing() and not @is_deserted() { @end_turn(now) }
+  if is_all_done and @race?.timer is some(:end_of_turn(_)) { @end_turn(now) }
 }
 
 fn Room.end_turn(edit self, now: MonotonicTime) {
-  edit race = @race else panic("the race has started")
+  proved require @race?.timer is some(:end_of_turn(_))
+
+  edit race = @started_race()
   race.world.edit_value(it => it.play_turn())
-  race.deadline = now + race.turn_time
+  race.time_turn(now)
   for edit seat in @seats { seat.is_done = false }
 }
 
-fn Room.edit_world(edit self, change: nonblocking fn(edit World)) {
-  edit race = @race else panic("the race has started")
-  race.world.edit_value(it => change(edit it))
+// Gives the players a whole turn's time from now, if there's a turn left to play.
+fn Race.time_turn(edit self, now: MonotonicTime) {
+  @timer = if @world.is_over() { :stopped } else { :end_of_turn(now + @turn_time) }
 }
+
+fn Room.started_race(self) -> edit Race { @race else panic("the race has started") }

@@ -25,7 +25,7 @@ test "a done counts unless it's the first on its connection, within 5 seconds of
 
   it.start(ConnectionId(0), seed, Duration.from_seconds(turn_seconds), now)
   for step in 3..200 {
-    if not it.is_racing() { break }
+    if it.is_over() { break }
     (player, turn) = (rng.below(3), it.turn())
     match (rng.below(12), terminals[player].connection) {
       (0..=3, _) => {
