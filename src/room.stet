@@ -1,5 +1,5 @@
 // A room holds one group of friends, and the race that they play.
-part room/ordering, room/privacy
+part room/clock, room/ordering, room/privacy
 
 import sha256
 import ./errands { steps_per_errand }
@@ -10,12 +10,6 @@ import ./orders {
 import ./picture { Picture }
 import ./setup { CardId, CourierId, Letter, PlayerId, Setup, last_turn, max_players, min_players }
 import ./world { World }
-
-// How long a race is kept while nobody is connected to it, whether it's paused or over.
-const deserted_limit = 1h
-
-// How long after the clock ends a turn a `done` may still have been meant for it.
-const late_window = 5s
 
 // The name of a player or a room. Others see it, so it can't hold control characters.
 pub type Name = Text where 1 <= it.size <= 12 and it.bytes.all(b => b is 'a'..='z' | '0'..='9')
@@ -55,10 +49,6 @@ type Seat {
   // When the clock ended the last turn without this player, until their next `done` or `rejoin`.
   ran_out_at: MonotonicTime? = none,
 }
-
-// What became of a `done`. A late one isn't a Refusal, since a failure would undo the room's note
-// that the player has been warned.
-pub type DoneOutcome = counted | late(running_turn: Int)
 
 // How the server's owner wants races to be run. A seed deals every race the same way.
 pub data House { turn_time: Duration, seed: u64? }
@@ -164,24 +154,6 @@ spec fn follows(before: World, after: World) -> Bool {
 
 spec fn is_attended(it: Room) -> Bool {
   any seat in it.seats { seat.presence is :here(_) }
-}
-
-// A new turn gets one turn's time, and so does one that's resumed after a pause.
-spec fn clock_starts_now(before: Room, after: Room, now: MonotonicTime) -> Bool {
-  if after.race is some(race) and is_attended(after) and race.world.turn <= last_turn {
-    was_running = is_attended(before) and before.race?.world.turn == race.world.turn
-    was_running or race.timer == :end_of_turn(now + race.turn_time)
-  } else {
-    true
-  }
-}
-
-// The players who are here would sit out the clock for nothing.
-spec fn waits_for_nobody(it: Room) -> Bool {
-  it.race is some(race)
-    and race.world.turn <= last_turn
-    and is_attended(it)
-    and every seat in it.seats { seat.is_done or seat.presence is :away | :quit }
 }
 
 // How far a room has got. Players are told whenever this changes.
@@ -345,25 +317,8 @@ pub fn Room.leave(edit self, connection: ConnectionId, departure: Departure, now
   }
 
   @seats[player].presence = if departure is :quit { :quit } else { :dropped }
-  if not is_anyone_here(@seats) { race.timer = :giving_up(now + deserted_limit) }
+  if not is_anyone_here(@seats) { race.time_absence(now) }
   @end_turn_if_all_done(now)
-}
-
-pub fn Room.start(
-  edit self,
-  connection: ConnectionId,
-  seed: u64,
-  turn_time: Duration,
-  now: MonotonicTime,
-) {
-  claim clock_starts_now(old self, self, now)
-  claim if succeeds { @race?.turn_time == turn_time }
-
-  _ = @player_at(connection)
-  if @race is not none { fail Refusal.started }
-  if @seats.size < min_players { fail Refusal.too_few }
-  dealt = World(Setup.random(@names(), seed))
-  @race = Race { world: Frozen.of(dealt), turn_time, timer: :end_of_turn(now + turn_time) }
 }
 
 fn Room.running_world(self) -> read World {
@@ -375,127 +330,6 @@ fn Room.running_world(self) -> read World {
 // The connection has a seat in a race that isn't over.
 spec fn is_playing(it: Room, connection: ConnectionId) -> Bool {
   it.race is some(race) and race.world.turn <= last_turn and is_seated(it, connection)
-}
-
-pub fn Room.mark_done(edit self, connection: ConnectionId, now: MonotonicTime) -> DoneOutcome {
-  claim clock_starts_now(old self, self, now)
-  claim respects_the_others(old self, self, connection)
-
-  // Any player in a race can end their turn, and the last to do so ends it for everyone. It never
-  // takes more than two tries.
-  claim succeeds == is_playing(old self, connection)
-  claim if succeeds {
-    not waits_for_nobody(self)
-      and @seat_of(connection) is some(player)
-      and @seats[player].ran_out_at is none
-      and if result is :counted { @seats[player].is_done == is_same_turn(old self, self) }
-  }
-
-  // The first `done` within 5 seconds of running out of time doesn't count, and every other does.
-  claim if succeeds and (old self).seat_of(connection) is some(player) {
-    if old @seats[player].ran_out_at is some(ran_out_at) and now <= ran_out_at + 5s {
-      @race is some(race)
-        and result == :late(race.world.turn)
-        and @race == old @race
-        and not @seats[player].is_done
-    } else {
-      result is :counted
-    }
-  }
-
-  turn = @running_world().turn
-  edit seat = @seats[@player_at(connection)]
-  if seat.ran_out_at.take() is some(ran_out_at) and now <= ran_out_at + late_window {
-    return :late(turn)
-  }
-
-  seat.is_done = true
-  @end_turn_if_all_done(now)
-  :counted
-}
-
-spec fn has_run_out(it: Room, now: MonotonicTime) -> Bool {
-  it.race is some(race) and race.timer is :end_of_turn(deadline) and now >= deadline
-}
-
-spec fn is_given_up(it: Room, now: MonotonicTime) -> Bool {
-  it.race is some(race) and race.timer is :giving_up(deadline) and now >= deadline
-}
-
-pub fn Room.is_due(self, now: MonotonicTime) -> Bool {
-  claim result == (has_run_out(self, now) or is_given_up(self, now))
-
-  race = @race else return false
-  match race.timer {
-    :end_of_turn(deadline) | :giving_up(deadline) => now >= deadline
-    :stopped => false
-  }
-}
-
-// Ends the turn if its time is up, and any orders that were given are sent. Or if nobody has been
-// here for an hour, gives the race up, whether it's paused or only kept for its replay.
-pub fn Room.watch_clock(edit self, now: MonotonicTime) {
-  claim clock_starts_now(old self, self, now)
-  claim if old @race is some(was) {
-    @race is some(race)
-      and race.world.turn == was.world.turn + if has_run_out(old self, now) { 1 } else { 0 }
-  }
-
-  // The clock unseats nobody, and only gives a race up once nobody has been here for its hour.
-  claim every player, was in old @seats {
-    @seats[player].presence
-      == if is_given_up(old self, now) {
-        :quit
-      } else if has_run_out(old self, now) and was.presence is :dropped {
-        :away
-      } else {
-        was.presence
-      }
-  }
-
-  // Just those who are connected and aren't done run out of time, whatever their rivals have done.
-  claim every player, was in old @seats {
-    @seats[player].ran_out_at
-      == if not has_run_out(old self, now) {
-        was.ran_out_at
-      } else if was.presence is :here(_) and not was.is_done {
-        now
-      } else {
-        none
-      }
-  }
-
-  if not @is_due(now) { return }
-  if @started_race().timer is :giving_up(_) {
-    for edit seat in @seats { seat.presence = :quit }
-    return
-  }
-
-  for edit seat in @seats {
-    if seat.presence is :dropped { seat.presence = :away }
-    seat.ran_out_at = if seat.presence is :here(_) and not seat.is_done { now } else { none }
-  }
-
-  @end_turn(now)
-}
-
-fn Room.end_turn_if_all_done(edit self, now: MonotonicTime) {
-  is_all_done = @seats.all(seat => seat.is_done or seat.presence is :away | :quit)
-  if is_all_done and @race?.timer is some(:end_of_turn(_)) { @end_turn(now) }
-}
-
-fn Room.end_turn(edit self, now: MonotonicTime) {
-  proved require @race?.timer is some(:end_of_turn(_))
-
-  edit race = @started_race()
-  race.world.edit_value(it => it.play_turn())
-  race.time_turn(now)
-  for edit seat in @seats { seat.is_done = false }
-}
-
-// Gives the players a whole turn's time from now, if there's a turn left to play.
-fn Race.time_turn(edit self, now: MonotonicTime) {
-  @timer = if @world.is_over() { :stopped } else { :end_of_turn(now + @turn_time) }
 }
 
 fn Room.started_race(self) -> edit Race { @race else panic("the race has started") }
