@@ -1,5 +1,5 @@
 // A room holds one group of friends, and the race that they play. This file has the rules that
-// every command keeps, and what players may see. The commands are in its parts.
+// every command keeps, the start of the race, and what players may see. The rest is in its parts.
 part room/clock, room/ordering, room/privacy, room/seats
 
 import sha256
@@ -107,6 +107,23 @@ pub type View =
   | over(Frozen<World>, viewer: PlayerId)
 
 pub fn Room.new() -> Room { Room {} }
+
+pub fn Room.start(
+  edit self,
+  connection: ConnectionId,
+  seed: u64,
+  turn_time: Duration,
+  now: MonotonicTime,
+) {
+  claim clock_starts_now(old self, self, now)
+  claim if succeeds { @race?.turn_time == turn_time }
+
+  _ = @player_at(connection)
+  if @race is not none { fail Refusal.started }
+  if @seats.size < min_players { fail Refusal.too_few }
+  dealt = World(Setup.random(@names(), seed))
+  @race = Race { world: Frozen.of(dealt), turn_time, timer: :end_of_turn(now + turn_time) }
+}
 
 pub fn Room.is_over(self) -> Bool { @race is some(race) and race.world.is_over() }
 

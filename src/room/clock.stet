@@ -1,4 +1,4 @@
-// A room's clock: starting the race, ending its turns, and giving it up when nobody comes back.
+// A room's clock: ending the race's turns, and giving it up when nobody comes back.
 part of room
 
 // How long a race is kept while nobody is connected to it, whether it's paused or over.
@@ -10,23 +10,6 @@ const late_window = 5s
 // What became of a `done`. A late one isn't a Refusal, since a failure would undo the room's note
 // that the player has been warned.
 pub type DoneOutcome = counted | late(running_turn: Int)
-
-pub fn Room.start(
-  edit self,
-  connection: ConnectionId,
-  seed: u64,
-  turn_time: Duration,
-  now: MonotonicTime,
-) {
-  claim clock_starts_now(old self, self, now)
-  claim if succeeds { @race?.turn_time == turn_time }
-
-  _ = @player_at(connection)
-  if @race is not none { fail Refusal.started }
-  if @seats.size < min_players { fail Refusal.too_few }
-  dealt = World(Setup.random(@names(), seed))
-  @race = Race { world: Frozen.of(dealt), turn_time, timer: :end_of_turn(now + turn_time) }
-}
 
 pub fn Room.mark_done(edit self, connection: ConnectionId, now: MonotonicTime) -> DoneOutcome {
   claim clock_starts_now(old self, self, now)
