@@ -1,54 +1,76 @@
 # Birthday Post to Neptune
 
-A mail race among orbiting planets, for three to six friends. News and orders take turns to cross
+This is a server for a mail race among orbiting planets. Three to six friends each run a post office,
+and order couriers to deliver birthday cards before a rival does. News and orders take turns to cross
 space, so everyone commands from an outdated picture. At the end, a replay shows what was really
-happening.
+happening. Players connect with any line-by-line client, such as `nc`.
 
-## Running it
+## A first race
 
-    stet build
-    tmp/main --listen 127.0.0.1:7000
+You need four terminals: one for the server, and one each for Ann, Bob and Cat.
 
-`--turn-seconds 180` sets how long a turn waits for a slow player, and `--seed 1` deals every race
-the same way. To play across a network, listen on an address that your friends can reach. Nothing is
-encrypted, and races are kept in memory, so a restart ends them.
+1. Build the server and start it. With `--seed 1`, it deals the race that's shown here.
 
-Each player connects with any line-by-line client, such as `nc 127.0.0.1 7000`, and types
-`join ROOM NAME`. Once everyone is in, anyone types `start`. With `--seed 1`, the third of three
-players can open like this:
+       stet build
+       tmp/main --listen 127.0.0.1:7000 --seed 1
 
-    send a get 2 give 2
-    Order for a: get 2 give 2
-    Courier a, if nobody beats it to a card
-      turn 1  hears your order, collects card 2
-      turn 4  lands on Neptune
-      turn 7  delivers card 2 (on the day)
-    done
+2. Connect each player, in their own terminal:
+
+       nc 127.0.0.1 7000
+
+3. Seat them in this order. Ann types `join den ann`, Bob types `join den bob`, and Cat types
+   `join den cat`. Each is given a `rejoin` line to keep, with a secret key in it. Cat is then told:
+
+       In room den: ann, bob, cat. When everyone is here, type: start
+
+4. Ann types `start`, and everyone gets a board. Cat's shows that she lives on Mars, where card 2 is
+   waiting to go to Wren. It begins:
+
+       ===== Turn 1 of 24: cat's post office on Mars =====
+       Birthdays still open to you
+         turn 7   Wren on Neptune   card 1 on Venus     card 2 on Mars
+
+5. Cat types `send a get 2 give 2`, which orders her courier a to collect that card and deliver it.
+   The server replies with a forecast:
+
+       Order for a: get 2 give 2
+       Courier a, if nobody beats it to a card
+         turn 1  hears your order, collects card 2
+         turn 4  lands on Neptune
+         turn 7  delivers card 2 (on the day)
+
+6. All three type `done`, which ends the turn. They do the same on each turn until turn 12 begins.
+   The card is delivered on turn 7, but the news takes five turns to reach Mars. Cat's board then
+   begins:
+
+       ===== Turn 12 of 24: cat's post office on Mars =====
+       News
+         turn 7  cat/a delivered card 2 for Wren: first, on the day, +20
+
+Play on to the end of turn 24 to see the replay, or type `quit` to leave. Ctrl-C stops the server.
 
 If you don't know which card to go for, `errands a` lists the best that courier a could deliver after
-what it's doing, and `then a get N give N` orders one. On turn 5 of that race:
+what it's doing, and `then a get N give N` orders the one for card N. `help` lists the commands,
+`rules` explains the game, `map` draws the sky and `routes` has the flight times. On a crowded map,
+any planet or courier that's drawn 2 or more rows from its place is listed under "Moved to fit".
 
-    errands a
-    Errands for a, if no rival gets in the way
-      +10  card 7   from Neptune, turn 8   to Saturn, turn 11 (on the day)
-      +10  card 10  from Neptune, turn 8   to Venus, turn 12 (on the day)
-      +20  card 25  from Mercury, turn 13  to Neptune, turn 24 (on the day)
-      ...
+## Playing with friends
 
-`help` lists the commands, `rules` explains the game, `map` draws the sky and `routes` has the flight
-times. On a crowded map, any planet or courier that's drawn 2 or more rows from its place is listed
-under "Moved to fit".
+Listen on an address that your friends can reach, and leave out `--seed`, so that each race is dealt
+at random. A turn waits 180 seconds for a slow player, and `--turn-seconds` changes that. Nothing is
+encrypted, and races are kept in memory, so a restart ends them.
 
 If you're cut off, connect again and type the `rejoin` line that you were given. A network that goes
 dead counts as cut off within 60 seconds, and any turns that end meanwhile stand. An outage of up to
-10 seconds cuts nobody off, and nor does typing nothing, however long that lasts. A client that stops
-reading until no more can be sent may be cut off.
+10 seconds cuts nobody off. Nor does typing nothing once you have a seat, however long that lasts. A
+client that stops reading until no more can be sent may be cut off.
 
-The same line opens your replay. A finished race is kept until everyone has typed `quit`, or nobody
-has been connected to it for an hour. Hanging up isn't quitting.
+The same line opens your replay. A race, finished or not, is kept until everyone has typed `quit`, or
+nobody has been connected to it for an hour. Hanging up isn't quitting. A full server may forget a
+race sooner if nobody is at it, and forgets a finished race before a paused one.
 
 A room's name is free as soon as its race is over, so for a rematch, `join` it on a new connection.
-Anyone who's still at the old race stays there, and its `rejoin` lines still open it.
+Anyone who's still at the old race stays there, and its `rejoin` lines open it while it's kept.
 
 ## The game
 
@@ -87,105 +109,98 @@ Anyone who's still at the old race stays there, and its `rejoin` lines still ope
 - Rivals see where your couriers go and what they carry, once that news reaches them. They don't see
   your orders until the replay.
 
-## What's proved, and what's tested
+## What's proved, and what's only tested
 
-The proofs cover what a room does with each command, and what happens on each turn. Reading the lines
-that players type, and writing the text that they're sent, are only tested. Nor is it proved that
-nothing crashes. Below, a player's *picture* is all that the room tells them of a race. Their boards,
-forecasts and errands are worked out from it.
+The proofs cover what a room does with each command, and what happens on each turn. They take the
+planets' positions as given. Reading the lines that players type, writing the text that they're sent,
+and the server around the rooms are only tested. It isn't proved that nothing crashes.
 
-Proved:
+### The three promises of SPEC.md
 
-- **Events.** Each is stamped with the turn that's being played and the place where its courier is,
-  and none is changed later. A courier never jumps: it stays on its planet, or flies a straight line
-  that it's fast enough for, from where it is to where a planet will be.
-- **News.** A player's picture has exactly the events whose signal has reached their home, less a
-  rival's orders and private reports. A room gives each player only their own picture until turn 24
-  has been played, so nobody gets the replay early.
-- **Refusals.** Whether a room refuses a seated player's command in a race, and why, depends only on
-  the deal, the turn, that player's own orders and when they last ran out of time. No rival's command
-  can mark them as having run out of time, or clear that mark.
-- **Orders.** In a race, a seated player's `send` or `then` is accepted if it names real cards and
-  keeps this turn's order within 8 steps. A longer `then` is refused. That a longer `send` is refused
-  is only tested. The order starts from their home on that turn, just as it was given or lengthened.
-  Only their own `send`, `then` or `cancel` can change it, and nothing can once the turn is over.
-- **Hearing orders.** On each turn, a courier takes just those of its own orders that have reached it
-  and are newer than the last that it heard. A `send` replaces the steps that it has left, and a
-  `then` leaves them as they are and puts its own after them.
-- **Errands.** A room refuses `errands a` just when it would refuse `then a get N give N` for a real
-  card, and for the same reason. Otherwise it gives the player's own picture to work them out from.
-  The list is only tested.
-- **Couriers.** A courier does only what the steps that it has left call for. It takes them in
-  order, skips one only if it's done already or can't be done, and always gets on with the next. It
-  collects a card, or finds it gone, only on the planet of its post office, and delivers it only on
-  the recipient's.
-- **A courier's memory.** It has just the cards that the courier has itself delivered or found gone,
-  and they really have gone. The courier never makes for one of them. Away from a card's post office,
-  it ends a `get` just when the card is in its own bag or its own memory.
-- **Cards.** Each card has exactly one place, by its type. No turn adds or loses a card, moves one
-  between couriers or undoes a delivery, and each move has its event. No courier carries more than
-  two, and no card is delivered before the birthday. Only the first of a recipient's cards to be
-  delivered counts as the first, and each scores once, for the player who delivered it.
-- **Missed birthdays.** A race counts a listed birthday as missed just when its turn has been played
-  and none of its cards was delivered on that turn. No later turn changes that. A player's picture has
-  just those whose signal, from the recipient's planet on the day, has reached their home.
-- **Seats.** A room seats a connection only if it joins before the race, or gives the seat's whole
-  key. In a race, no command can unseat another player without their key, change whether they're done
-  or end a turn that's waiting for them. When a `done`, a departure or a rejoin leaves nobody to wait
-  for, the turn ends at once, if anyone is connected. During a race and after it, a room gives up a
-  seat only for a `quit`, or when nobody has been connected for an hour.
-- **The clock.** A turn gets one turn's time from when it starts, or resumes after a pause. While
-  anyone is connected, nothing moves that deadline, and a room that's told that it has passed plays
-  the turn. The clock never unseats a player, unless nobody is connected and the pause has run out.
-- **A late `done`.** When the clock ends a turn, just the players who are connected and aren't done
-  have run out of time. If such a player's next `done` comes within 5 seconds, and they haven't
-  rejoined, it's refused. Every other `done` in a race counts. A refusal changes neither the race nor
-  a rival's seat.
+**Nobody learns of an event before its news could have reached them.** This is proved for direct
+news, as far as the *picture* that a room gives a player, from which their boards, forecasts and
+errands are worked out. Each event is stamped with where and when it happened. A picture has just the
+events and missed birthdays whose signal has reached the player's home, and none of a rival's orders.
+Until the race is over, a room gives each player only their own picture, and whether it refuses their
+command depends on nothing that they don't already know.
 
-Only tested:
+It's only tested that nothing leaks second hand, through what one courier's deeds let another do, and
+that the text gives away no more than the picture. Those tests play a race twice, with and without one
+order, and nothing may differ before its signal arrives. Two things aren't hidden: a turn that ends
+early shows that nobody is still playing it, and a reply takes slightly longer the more has happened.
 
-- That nothing leaks second hand, through what one courier's deeds let another do. Generated races
-  are played twice, with and without one order, and nothing may differ where its signal hasn't got to.
-- That the text a player is sent gives away no more than the room did. The server is run twice, with
-  and without one of a few commands by a rival, and no reply may differ before the news arrives.
-- That orders reach a courier in the order sent, so that none is missed or taken twice, and that the
-  right ones are reported as heard. Generated races are compared with a plain list of steps.
-- That forecasts come true if no rival gets in the way, and that the list has the ten best errands,
-  each of which goes as listed. In generated races, every card is really ordered and played out.
-- That every birthday is listed once, that the News and the marks show a missed one when its signal
-  arrives, and that the replay has each once. Generated races are compared with their deliveries.
-- That no event is made up, and that every courier is sighted on every turn.
-- The server around the rooms: that it passes on each command with the right connection, makes
-  long, fresh keys, tells every room the time, notices lost connections, forgets the right rooms, and
-  copes with players who act at the same time or stop reading. test/run.stet uses real sockets, and
-  checks that a small server has the memory to finish every race that it keeps.
-- That a key finds its own race among those of one name, and that a rematch leaves the old race alone.
-  Generated joins, departures, rejoins and waits are compared with a plain list of rooms.
-- The two limits on a dead network, which the system's TCP keeps, and which are only tested on Linux.
-  test/dead_networks.py drops the packets of real sockets. So does slow/dead_networks.py, which takes
-  five minutes and is run by hand.
-- Where the planets are, which the proofs take as given. Also that a flight is the quickest, who is
-  served first, dealing, what a board makes of a picture, the maps, the replay and who it says won.
+**An order takes effect only when it reaches the courier.** This is proved. An order starts from its
+player's home on the turn that it's given, and can't be changed once that turn is over. A courier
+takes only its own orders whose signal has reached it, and does only what their steps call for. It's
+only tested that orders reach a courier in the order sent, so that none is missed.
 
-Checked at run time: that names are plain, and that a picture never has a card's move without the
-moves that led to it.
+**Every card is always at one post office, aboard one courier or delivered.** This is proved. A card
+has exactly one place, and no turn adds or loses a card, moves one between couriers or undoes a
+delivery. It's only tested that a board shows each card where the player's news has it.
 
-A race can still be lost before turn 24: a restart ends it, and one that nobody is connected to is
-forgotten after an hour, or sooner if the server is full. So can a replay, and a full server forgets a
-finished race before a paused one.
+### Also proved
 
-Not hidden: a turn that ends early shows that nobody is still playing it. And a reply takes slightly
-longer the more has happened in the race, even if that news hasn't arrived.
+- **Orders.** A room accepts a player's `send` or `then` during a race if it names real cards and
+  keeps this turn's order within 8 steps. Nobody else can change or cancel it. A `send` replaces the
+  courier's steps, and a `then` adds to them. `errands` is refused just when ordering one would be.
+- **Couriers.** A courier never jumps, or flies too fast. It takes its steps in order, and skips one
+  only if it's done already or can't be done. It remembers just the cards that it has itself delivered
+  or found gone, and never makes for one of them.
+- **Cards and scores.** A card is collected only at its post office, and delivered only on its
+  recipient's planet, and never before the birthday. No courier carries more than two. Each delivered
+  card scores once, and only one of a recipient's cards counts as the first.
+- **Missed birthdays.** A listed birthday counts as missed just when its turn has been played and
+  neither of its cards was delivered on that turn.
+- **Seats.** A room seats only those who join before the race, or give a seat's whole key. Without
+  that key, nobody can unseat another player or end a turn that's waiting for them. Once the race has
+  started, a seat is given up only for a `quit`, or after an hour with nobody connected.
+- **The clock.** While anyone is connected, nothing moves a turn's deadline, and the turn ends as soon
+  as there's nobody to wait for, or the room is told that its time is up. A late `done` is refused just
+  as "The game" says.
+
+### Also only tested
+
+- Forecasts come true if no rival gets in the way, and `errands` lists the ten best, each of which
+  goes as listed.
+- A `send` of more than 8 steps is refused.
+- No event is made up, every courier is sighted on every turn, and the right orders are reported as
+  heard.
+- Every birthday is listed once. The News and the marks show a missed one when its signal arrives, and
+  the replay has each once.
+- Races are dealt evenly, a flight is the quickest, and couriers are served in the order that they
+  landed. The maps, the routes and the replay are right, and so is the winner that it names.
+- The server passes on each command with the right connection, makes long, fresh keys, tells every room
+  the time and forgets the right rooms. A key finds its own race among those of one name.
+- The server copes with players who act at the same time or stop reading, and a small one has the
+  memory to finish every race that it keeps.
+- The two limits on a dead network hold. The system's TCP keeps them, and they're only tested on Linux.
+
+Two rules are checked as the server runs: that names are plain, and that a picture never has a card's
+move without the moves that led to it.
+
+To check all of this, run `stet prove --thorough` and then `stet test --thorough --scripts`, which
+needs python3.
 
 ## The code
 
 | In src/ | What it has |
 |-|-|
 | sky, setup | Orbits, signals and flights, and how a race is dealt |
+| orders | An order, and how this turn's is found, replaced, lengthened or taken back |
 | mail, courier, world | What's really happening |
 | picture | What one player can know of that |
 | forecast, errands | What they can expect of their own couriers |
 | screen, chart, replay, words | What players are shown |
-| room, hub | Seats and turn clocks, and the table of rooms |
-| privacy | The proofs that a refusal gives nothing away, and that `errands` has those of `then` |
+| room | One group's race, the rules that every command keeps, and what each player may see |
+| room/seats, room/ordering, room/clock | The room's parts: who is there, their orders, and the end of a turn |
+| room/privacy | The proofs that a refusal gives nothing away, and that `errands` has those of `then` |
+| hub | The table of rooms |
 | command, talk, main | The protocol and the server |
+
+| Tests | What they have |
+|-|-|
+| src/NAME.tests | The tests of one module. src/main.tests also starts the server for the scenes |
+| src/scenes/ | The whole server on a simulated network and clock, in a file for each subject. players and whole_race are their helpers |
+| src/helpers/ | Sample races, generated orders, readers of screens, and the tests' own model of a signal |
+| test/ | The built server on real sockets: the largest races, a small machine and dead networks |
+| slow/ | Dead networks in races with long turns, which takes five minutes and is run by hand |
