@@ -120,9 +120,10 @@ and the server around the rooms are only tested. It isn't proved that nothing cr
 **Nobody learns of an event before its news could have reached them.** This is proved for direct
 news, as far as the *picture* that a room gives a player, from which their boards, forecasts and
 errands are worked out. Each event is stamped with where and when it happened. A picture has just the
-events and missed birthdays whose signal has reached the player's home, and none of a rival's orders.
-Until the race is over, a room gives each player only their own picture, and whether it refuses their
-command depends on nothing that they don't already know.
+events and missed birthdays whose signal has reached the player's home, less a rival's orders and
+private reports. Until the race is over, a room gives each player only their own picture. Whether it
+refuses their command depends only on the deal, the turn, their own orders and when they last ran out
+of time.
 
 It's only tested that nothing leaks second hand, through what one courier's deeds let another do, and
 that the text gives away no more than the picture. Those tests play a race twice, with and without one
